@@ -1,0 +1,63 @@
+import tasks
+
+const image = `{"width": 8, "height": 6, "slices": 2, "pixel_um": 0.5, "slice_um": 2}`
+
+fn file_of(outlines: [Str]) -> Text {
+  `{"image": ` + image + `, "outlines": [` + outlines.join(",") + "]}"
+}
+
+fn refusal(source: Str) -> Text {
+  _ = parse(source) catch e { return e.message }
+  "accepted"
+}
+
+test "outlines are filled and sorted, and an id can be used again in another slice" {
+  specimen = parse(file_of([
+    `{"id": "a", "slice": 2, "points": [[7, 5]]}`,
+    `{"id": "b", "slice": 1, "points": [[0, 0], [2, 0], [2, 2], [0, 2]]}`,
+    `{"id": "a", "slice": 1, "points": [[4, 4], [5, 4]]}`,
+  ]))
+
+  expect specimen.outlines.map(outline => "{outline.name()} {pixels.area(outline.runs)}")
+    == ["a@1 2", "b@1 9", "a@2 1"]
+}
+
+test "a bad outline is refused by name or position" {
+  expect refusal(file_of([`{"id": "a", "slice": 3, "points": [[0, 0]]}`]))
+    == "outline a@3: the image's last slice is 2"
+  expect refusal(file_of([`{"id": "a", "slice": 1, "points": [[0, 0], [8, 0]]}`]))
+    == "outline a@1: (8, 0) is outside the image, which ends at (7, 5)"
+  expect refusal(file_of([`{"id": "a", "slice": 1, "points": [[0, 6]]}`]))
+    == "outline a@1: (0, 6) is outside the image, which ends at (7, 5)"
+
+  dot = `{"id": "a", "slice": 1, "points": [[0, 0]]}`
+  expect refusal(file_of([dot, dot]))
+    == "outline a@1: another outline in that slice has the same id"
+
+  bad = each(
+    dot.replace("[0, 0]", ""),
+    dot.replace("[0, 0]", "[-1, 0]"),
+    dot.replace("[0, 0]", "[0.5, 0]"),
+    dot.replace("[0, 0]", "[0, 0, 0]"),
+    dot.replace("1", "0"),
+    dot.replace(`"a"`, `" "`),
+    dot.replace("slice", "slide"),
+  )
+
+  expect refusal(file_of([bad])).contains("outlines[0]")
+}
+
+test "a pixel needs a real size" {
+  source = file_of([]).replace("0.5", each("0", "-1", "1e300", `"NaN"`))
+  expect refusal(source).contains("image.pixel_um")
+}
+
+test "damaged input doesn't hang or crash the reader" (position: u16, new_byte: u8?) {
+  var input = file_of([`{"id": "a", "slice": 1, "points": [[0, 0], [7, 1], [3, 5]]}`]).into_bytes()
+  index = Int(position) % input.size
+  if new_byte is some(byte) { input[index] = byte } else { input.truncate(index) }
+  _ = tasks.isolated(
+    limits: tasks.Limits { cpu: :total(1s), memory: 1 << 28 },
+    () => parse(input).outlines.size catch _ { 0 },
+  )
+}
