@@ -13,6 +13,12 @@ pub data Span { first: Coordinate, last: Coordinate } where first <= last
 
 pub fn Span.size(self) -> Int { @last - @first + 1 }
 
+pub Span is Shown {
+  fn text(self) -> Text {
+    if @first == @last { "{@first}" } else { "{@first}-{@last}" }
+  }
+}
+
 pub data Volume { xs: Span, ys: Span, slices: Span }
 
 pub fn Volume.meets(self, run: Run) -> Bool {

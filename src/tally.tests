@@ -1,0 +1,21 @@
+import ./layout { Layout, Spacing }
+import ./sketches { Sketch, image, model_labels, outlines_of }
+
+type Side = Int where 1 <= it <= 13
+
+test "any tiling counts as many cells as there are" (
+  sketches: List<Sketch>,
+  width: Side,
+  height: Side,
+  depth: Side,
+) {
+  outlines = outlines_of(sketches)
+  grid = Layout {
+    across: Spacing { size: width },
+    down: Spacing { size: height },
+    depth: Spacing { size: depth },
+  }.grid(image)
+
+  cells = links.cells(outlines, links.overlaps(outlines, 1))
+  expect tally(grid, cells).values().sum() == Set.of(model_labels(outlines)).size
+}
