@@ -19,6 +19,17 @@ pub Span is Shown {
   }
 }
 
+pub Span is FromText {
+  misfit = "must be a number, or a rising range such as 20-119"
+
+  fn read(text: Str) -> Span? {
+    (before, after) = text.cut('-')
+    first = try Coordinate.of(try before.parse_digits(10))
+    last = try Coordinate.of(try (after else before).parse_digits(10))
+    if first <= last { Span { first, last } } else { none }
+  }
+}
+
 pub data Volume { xs: Span, ys: Span, slices: Span }
 
 pub fn Volume.meets(self, run: Run) -> Bool {

@@ -11,6 +11,8 @@ pub data Grid { columns: Axis, rows: Axis, layers: Axis }
 // Names one volume of a grid.
 pub data Place { layer: Size, row: Size, column: Size }
 
+pub fn Place.name(self) -> Text { "d{@layer + 1}r{@row + 1}c{@column + 1}" }
+
 pub spec fn Grid.has(self, place: Place) -> Bool {
   place.layer < @layers.spans.size
     and place.row < @rows.spans.size

@@ -1,0 +1,66 @@
+// Puts a census into words and tables.
+import unicode
+import ./census { Census }
+import ./frame { Volume }
+import ./grid { Place }
+import ./specimen { Image }
+
+const um3_per_mm3 = 1000000000.0
+
+pub fn text(census: Census) -> Text {
+  counts =
+    unicode.format_table(count_rows(census), [:left, :left, :left, :left, :right, :right, :right])
+  "{summary(census)}\n\nCounts per volume\n{counts}"
+}
+
+fn summary(census: Census) -> Text {
+  outlines = census.specimen.outlines.size.with_noun("outline", "outlines")
+  cells = census.cells.size.with_noun("cell", "cells")
+  "{outlines}, {cells}, {census.totals.values().sum()} counted"
+}
+
+fn count_rows(census: Census) -> List<List<Text>> {
+  var rows: List<List<Text>> = [["volume", "x", "y", "slices", "cells", "um3", "cells_per_mm3"]]
+  var total_um3 = 0.0
+  for layer in 0..census.grid.layers.spans.size {
+    for row in 0..census.grid.rows.spans.size {
+      for column in 0..census.grid.columns.spans.size {
+        place = Place { layer, row, column }
+        volume = census.grid.volume(place)
+        um3 = cubic_micrometers(volume, census.specimen.image)
+        total_um3 += um3
+        position: List<Text> = [place.name(), "{volume.xs}", "{volume.ys}", "{volume.slices}"]
+        rows.push(position + measures(census.totals.get(place) else 0, um3))
+      }
+    }
+  }
+
+  label: List<Text> = ["total", "", "", ""]
+  rows.push(label + measures(census.totals.values().sum(), total_um3))
+  rows
+}
+
+fn cubic_micrometers(volume: Volume, image: Image) -> F64 {
+  area = F64(volume.xs.size() * volume.ys.size()) * image.pixel_um * image.pixel_um
+  area * F64(volume.slices.size()) * image.slice_um
+}
+
+fn measures(cells: Int, um3: F64) -> List<Text> {
+  ["{cells}", rounded(um3), rounded(F64(cells) / um3 * um3_per_mm3)]
+}
+
+// Keeps all of the whole part, and enough decimals for six significant digits.
+fn rounded(number: F64) -> Text {
+  if number == 0.0 { return "0" }
+  magnitude = number.log10().floor().to_int() else panic("sizes and densities are finite")
+  if magnitude >= 5 { return number.to_fixed(0) }
+  var digits = number.to_fixed(5 - magnitude)
+  while digits.ends_with("0") { _ = digits.pop() }
+  digits.trim_suffix(".")
+}
+
+expect rounded(100.0) == "100"
+expect rounded(2.0 / 3.0) == "0.666667"
+expect rounded(1234567.8) == "1234568"
+expect rounded(99999.99) == "100000"
+expect rounded(0.000000000000000001) == "0.000000000000000001"
