@@ -13,3 +13,6 @@ pub fn Census.new(take specimen: Specimen, layout: Layout) -> Census {
   totals = tally.tally(grid, cells)
   Census { specimen, grid, cells, totals }
 }
+
+// A cell goes by the name of its first outline.
+pub fn Census.name_of(self, cell: Cell) -> Text { @specimen.outlines[cell.outlines[0]].name() }

@@ -52,6 +52,23 @@ test "spaced frames below a look-up slice count only their sample" with scenario
   })
 }
 
+test "each borderline decision has its reason" with scenarios {
+  with_tool(() => {
+    expect output_of("--frame 100x100").contains("""
+      Borderline decisions
+      cell    volume  decision  reason
+      fork@1  d1r2c2  counted   is in slice 1, with no slice above to check
+      hook@2  d1r1c1  counted   reaches the accepting right edge
+      hook@2  d1r1c2  rejected  touches the forbidden line's left edge at (99, 72) in slice 2
+      hook@2  d1r2c2  rejected  touches the forbidden line's upward extension at (99, 72) in slice 2
+      wide@2  d1r1c1  counted   reaches the accepting right edge
+      wide@2  d1r1c2  rejected  touches the forbidden line's left edge at (99, 14) in slice 2
+      """)
+
+    expect output_of("--x 0-70").contains("Borderline decisions\nnone\n")
+  })
+}
+
 test "each failure has its exit code" with scenarios {
   with_tool(() => {
     expect run_command("x")

@@ -1,16 +1,39 @@
 // Puts a census into words and tables.
 import unicode
 import ./census { Census }
+import ./decisions
 import ./frame { Volume }
 import ./grid { Place }
 import ./specimen { Image }
 
 const um3_per_mm3 = 1000000000.0
 
+pub table Section | title: Str {
+  counts          | "Counts per volume"
+  decisions       | "Borderline decisions"
+}
+
 pub fn text(census: Census) -> Text {
-  counts =
-    unicode.format_table(count_rows(census), [:left, :left, :left, :left, :right, :right, :right])
-  "{summary(census)}\n\nCounts per volume\n{counts}"
+  var report = "{summary(census)}\n"
+  for section in Section.all {
+    rows = section.rows(census)
+    body = if rows.size == 1 { "none\n" } else { unicode.format_table(rows, section.alignments()) }
+    report.add("\n{section.title}\n{body}")
+  }
+
+  report
+}
+
+// The first row is the header.
+fn Section.rows(self, census: Census) -> List<List<Text>> {
+  match self {
+    :counts => count_rows(census)
+    :decisions => decision_rows(census)
+  }
+}
+
+fn Section.alignments(self) -> List<unicode.Align> {
+  if self is :counts { [:left, :left, :left, :left, :right, :right, :right] } else { [] }
 }
 
 fn summary(census: Census) -> Text {
@@ -37,6 +60,18 @@ fn count_rows(census: Census) -> List<List<Text>> {
 
   label: List<Text> = ["total", "", "", ""]
   rows.push(label + measures(census.totals.values().sum(), total_um3))
+  rows
+}
+
+fn decision_rows(census: Census) -> List<List<Text>> {
+  var rows: List<List<Text>> = [["cell", "volume", "decision", "reason"]]
+  for cell in census.cells {
+    for decision in decisions.borderline(census.grid, census.specimen.image, cell.runs) {
+      outcome = if decision.verdict is :counted(_) { "counted" } else { "rejected" }
+      rows.push([census.name_of(cell), decision.place.name(), outcome, decision.verdict.reason()])
+    }
+  }
+
   rows
 }
 

@@ -1,0 +1,113 @@
+import ./frame { Span }
+import ./layout { Layout, Spacing }
+import ./links
+import ./pixels { fill }
+import ./sketches { Sketch, image, outlines_of }
+
+// The reasons that are given by one frame, from (4, 4) to (7, 7), in slices 2 and 3.
+fn reasons(cell: [Run]) -> Text {
+  middle = Spacing { range: Span { first: 4, last: 7 } }
+  depth = Spacing { range: Span { first: 2, last: 3 } }
+  grid = Layout { across: middle, down: middle, depth }.grid(image)
+  borderline(grid, image, cell).map(decision => decision.verdict.reason()).join(" | ")
+}
+
+test "a cell that's well inside, or wholly outside, isn't borderline" {
+  expect reasons(fill(2, [(4, 5), (6, 7)])) == ""
+  expect reasons(fill(2, [(8, 5), (9, 7)])) == ""
+}
+
+test "a counted cell says how it came close" {
+  expect reasons(fill(2, [(5, 4)])) == "reaches the accepting top edge"
+  expect reasons(fill(2, [(7, 5), (11, 5)]))
+    == "reaches the accepting right edge; may be cut off by the image's edge"
+  expect reasons(fill(3, [(5, 5)]) + fill(4, [(5, 5), (1, 5)]))
+    == "first appears here, and goes on below these slices"
+}
+
+test "a rejected cell says where it touched the line" {
+  touches = "touches the forbidden line's"
+  expect reasons(fill(2, [(3, 5), (5, 5)])) == "{touches} left edge at (3, 5) in slice 2"
+  expect reasons(fill(3, [(5, 6), (5, 8)])) == "{touches} bottom edge at (5, 8) in slice 3"
+  expect reasons(fill(2, [(4, 7), (2, 9)])) == "{touches} bottom edge at (3, 8) in slice 2"
+  expect reasons(fill(2, [(5, 4), (2, 1)])) == "{touches} upward extension at (3, 2) in slice 2"
+  expect reasons(fill(2, [(7, 7), (9, 9), (7, 11), (9, 9)]))
+    == "{touches} downward extension at (7, 11) in slice 2"
+}
+
+test "a cell is rejected if it began higher up, or if a separate lobe is across the line" {
+  expect reasons(fill(1, [(5, 5)]) + fill(2, [(5, 5)]))
+    == "first appears in slice 1, above these slices"
+  expect reasons(fill(3, [(5, 5)]) + fill(3, [(1, 5)]) + fill(4, [(1, 5), (5, 5)]))
+    == "has a lobe beyond the forbidden line, at (1, 5) in slice 3"
+}
+
+type Side = Int where 1 <= it <= 6
+type Gap = Int where 0 <= it <= 2
+
+fn pixels_of(cell: [Run]) -> List<Pixel> {
+  var all = List<Pixel>()
+  for run in cell {
+    for x in run.left..=run.right { all.push(Pixel { x, y: run.y, slice: run.slice }) }
+  }
+
+  all
+}
+
+fn has(span: Span, at: Int) -> Bool { span.first <= at <= span.last }
+
+fn is_inside(volume: Volume, pixel: Pixel) -> Bool {
+  has(volume.xs, pixel.x) and has(volume.ys, pixel.y) and has(volume.slices, pixel.slice)
+}
+
+fn is_on_line(volume: Volume, pixel: Pixel) -> Bool {
+  below = volume.ys.last + 1
+  has(volume.slices, pixel.slice)
+    and ((pixel.x == volume.xs.first - 1 and pixel.y <= below)
+      or (pixel.y == below and has(volume.xs, pixel.x))
+      or (pixel.x == volume.xs.last and pixel.y >= below))
+}
+
+fn check_verdict(volume: Volume, cell: [Pixel], verdict: Verdict?) {
+  match verdict {
+    none => expect cell.all(p => is_inside(volume, p)) or not cell.any(p => is_inside(volume, p))
+    some(:counted(_)) => expect not cell.any(pixel => is_on_line(volume, pixel))
+    some(:rejected(:touches(_, pixel))) => expect cell.has(pixel) and is_on_line(volume, pixel)
+    some(:rejected(:appears_earlier(slice))) => {
+      expect slice == cell[0].slice and slice < volume.slices.first
+    }
+    some(:rejected(:lobe_beyond(pixel))) => {
+      expect cell.has(pixel) and not cell.any(other => is_on_line(volume, other))
+      expect cell.any(other => other.slice > volume.slices.last)
+    }
+  }
+}
+
+test "every cell that straddles a volume has a reason there, and the reason is true" (
+  sketches: List<Sketch>,
+  width: Side,
+  height: Side,
+  depth: Side,
+  gap: Gap,
+) {
+  grid = Layout {
+    across: Spacing { size: width, step: width + gap },
+    down: Spacing { size: height, step: height + gap },
+    depth: Spacing { size: depth },
+  }.grid(image)
+
+  outlines = outlines_of(sketches)
+  for cell in links.cells(outlines, links.overlaps(outlines, 1)) {
+    found = borderline(grid, image, cell.runs)
+    all = pixels_of(cell.runs)
+    for layer in 0..grid.layers.spans.size {
+      for row in 0..grid.rows.spans.size {
+        for column in 0..grid.columns.spans.size {
+          place = Place { layer, row, column }
+          verdict = found.first_where(decision => decision.place == place)?.verdict
+          check_verdict(grid.volume(place), all, verdict)
+        }
+      }
+    }
+  }
+}
