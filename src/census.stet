@@ -2,16 +2,25 @@
 import ./grid { Grid, Place }
 import ./layout { Layout }
 import ./links { Cell }
+import ./review { Ambiguity }
 import ./specimen { Specimen }
 import ./tally
 
-pub data Census { specimen: Specimen, grid: Grid, cells: List<Cell>, totals: Map<Place, Int> }
+pub data Census {
+  specimen: Specimen,
+  grid: Grid,
+  cells: List<Cell>,
+  totals: Map<Place, Int>,
+  ambiguities: List<Ambiguity>,
+}
 
 pub fn Census.new(take specimen: Specimen, layout: Layout) -> Census {
   grid = layout.grid(specimen.image)
-  cells = links.cells(specimen.outlines, links.overlaps(specimen.outlines, 1))
+  overlaps = links.overlaps(specimen.outlines, review.reach)
+  cells = links.cells(specimen.outlines, overlaps)
   totals = tally.tally(grid, cells)
-  Census { specimen, grid, cells, totals }
+  ambiguities = review.ambiguities(specimen.outlines, overlaps, cells)
+  Census { specimen, grid, cells, totals, ambiguities }
 }
 
 // A cell goes by the name of its first outline.

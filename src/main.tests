@@ -16,7 +16,7 @@ fn output_of(options: Str) -> Text {
 test "with no options, one volume counts every cell" with scenarios {
   with_tool(() => {
     expect output_of("").starts_with("""
-      7 outlines, 4 cells, 4 counted
+      7 outlines, 4 cells, 4 counted, 2 links to review
 
       Counts per volume
       volume  x      y      slices  cells    um3  cells_per_mm3
@@ -66,6 +66,22 @@ test "each borderline decision has its reason" with scenarios {
       """)
 
     expect output_of("--x 0-70").contains("Borderline decisions\nnone\n")
+  })
+}
+
+test "ambiguous links are listed, with how they were counted" with scenarios {
+  with_tool(() => {
+    expect output_of("").contains("""
+      Ambiguous links
+      first   second   shared_pixels  treated_as  reason
+      fork@1  left@2   336            one cell    the first overlaps several outlines below
+      fork@1  right@2  336            one cell    the first overlaps several outlines below
+      """)
+
+    with_gap = tissue.utf8_lossy().replace(`"slice": 3`, `"slice": 4`)
+    report = run_command("-", input: with_gap).stdout
+    expect report.starts_with("7 outlines, 5 cells, 5 counted, 3 links to review")
+    expect report.contains("two cells   may be one cell with a slice missing")
   })
 }
 

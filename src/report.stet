@@ -4,6 +4,7 @@ import ./census { Census }
 import ./decisions
 import ./frame { Volume }
 import ./grid { Place }
+import ./review { Ambiguity }
 import ./specimen { Image }
 
 const um3_per_mm3 = 1000000000.0
@@ -11,6 +12,7 @@ const um3_per_mm3 = 1000000000.0
 pub table Section | title: Str {
   counts          | "Counts per volume"
   decisions       | "Borderline decisions"
+  links           | "Ambiguous links"
 }
 
 pub fn text(census: Census) -> Text {
@@ -29,6 +31,7 @@ fn Section.rows(self, census: Census) -> List<List<Text>> {
   match self {
     :counts => count_rows(census)
     :decisions => decision_rows(census)
+    :links => link_rows(census)
   }
 }
 
@@ -39,7 +42,8 @@ fn Section.alignments(self) -> List<unicode.Align> {
 fn summary(census: Census) -> Text {
   outlines = census.specimen.outlines.size.with_noun("outline", "outlines")
   cells = census.cells.size.with_noun("cell", "cells")
-  "{outlines}, {cells}, {census.totals.values().sum()} counted"
+  links = census.ambiguities.size.with_noun("link", "links")
+  "{outlines}, {cells}, {census.totals.values().sum()} counted, {links} to review"
 }
 
 fn count_rows(census: Census) -> List<List<Text>> {
@@ -70,6 +74,21 @@ fn decision_rows(census: Census) -> List<List<Text>> {
       outcome = if decision.verdict is :counted(_) { "counted" } else { "rejected" }
       rows.push([census.name_of(cell), decision.place.name(), outcome, decision.verdict.reason()])
     }
+  }
+
+  rows
+}
+
+fn link_rows(census: Census) -> List<List<Text>> {
+  var rows: List<List<Text>> = [["first", "second", "shared_pixels", "treated_as", "reason"]]
+  for Ambiguity { overlap, doubts } in census.ambiguities {
+    rows.push([
+      census.specimen.outlines[overlap.upper].name(),
+      census.specimen.outlines[overlap.lower].name(),
+      "{overlap.shared_pixels}",
+      if overlap.is_link() { "one cell" } else { "two cells" },
+      doubts.map(doubt => doubt.text).join("; "),
+    ])
   }
 
   rows

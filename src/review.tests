@@ -1,0 +1,65 @@
+import ./pixels { Coordinate }
+import ./sketches { Sketch, Slice, outlines_of, rectangle, shared_pixels }
+
+fn find(outlines: [Outline]) -> List<Ambiguity> {
+  overlaps = links.overlaps(outlines, reach)
+  ambiguities(outlines, overlaps, links.cells(outlines, overlaps))
+}
+
+fn listed(outlines: [Outline]) -> Text {
+  find(outlines)
+    .map(found => {
+      pair = outlines[found.overlap.upper].id + outlines[found.overlap.lower].id
+      "{pair} {found.doubts.map(doubt => doubt.name).join("+")}"
+    })
+    .join(", ")
+}
+
+fn bar(id: Str, slice: Slice, left: Coordinate, right: Coordinate) -> Outline {
+  rectangle(id, slice, (left, 0), (right, 0))
+}
+
+test "a plain stack of outlines needs no review" {
+  expect listed([bar("a", 1, 2, 3), bar("b", 2, 0, 9), bar("c", 3, 1, 8)]) == ""
+}
+
+test "every link of a branch is listed" {
+  expect listed([bar("a", 1, 0, 9), bar("b", 2, 0, 3), bar("c", 2, 9, 12)])
+    == "ab split, ac split+slight"
+  expect listed([bar("a", 1, 0, 3), bar("b", 1, 6, 9), bar("c", 2, 0, 9)]) == "ac merge, bc merge"
+}
+
+test "half of the smaller outline is enough" {
+  expect listed([bar("a", 1, 0, 9), bar("b", 2, 8, 11)]) == ""
+  expect listed([bar("a", 1, 0, 9), bar("b", 2, 8, 12)]) == "ab slight"
+}
+
+test "a missing slice is listed where one cell ends and another begins" {
+  expect listed([bar("a", 1, 0, 3), bar("b", 3, 3, 9)]) == "ab gap"
+  expect listed([bar("a", 1, 0, 3), bar("b", 4, 0, 3)]) == ""
+  expect listed([bar("a", 1, 0, 3), bar("b", 2, 0, 1), bar("c", 3, 3, 9)]) == ""
+  expect listed([bar("a", 1, 0, 3), bar("b", 2, 8, 9), bar("c", 3, 3, 9)]) == ""
+}
+
+test "a second tracing is listed, but a shared border isn't" {
+  expect listed([bar("a", 1, 0, 3), bar("b", 1, 2, 5)]) == "ab duplicate"
+  expect listed([bar("a", 1, 0, 3), bar("b", 1, 3, 6)]) == ""
+}
+
+test "a link goes unlisted exactly when it's one to one, and shares half" (sketches: List<Sketch>) {
+  outlines = outlines_of(sketches)
+  found = find(outlines)
+  for i, upper in outlines {
+    below =
+      outlines.filter(other => other.slice == upper.slice + 1 and shared_pixels(upper, other) > 0)
+    for j, lower in outlines {
+      if not below.has(lower) { continue }
+      above =
+        outlines.count(other => other.slice == upper.slice and shared_pixels(other, lower) > 0)
+      smaller = min(shared_pixels(upper, upper), shared_pixels(lower, lower))
+      is_clear = below.size == 1 and above == 1 and 2 * shared_pixels(upper, lower) >= smaller
+      expect found.count(one => one.overlap.upper == i and one.overlap.lower == j)
+        == Int(not is_clear)
+    }
+  }
+}
