@@ -1,5 +1,6 @@
 // These tests run the real main on a simulated machine.
 import server/scenarios { CommandResult, run_command, start_command }
+import ./sketches { Sketch, model_labels, outlines_of }
 
 const tissue: [u8] = embed "../examples/tissue.json"
 
@@ -49,6 +50,49 @@ test "spaced frames below a look-up slice count only their sample" with scenario
       d1r2c2  130-179  150-189  2-3         0  2000              0
       total                                 1  8000         125000
       """)
+  })
+}
+
+test "each cell is listed with its outlines, and the volume that counts it" with scenarios {
+  with_tool(() => {
+    expect output_of("--frame 100x100 --depth 1 --slices 2-4").contains("""
+      Cells
+      cell     counted_in  outlines
+      fork@1   -           fork@1 left@2 right@2
+      hook@2   d1r1c1      hook@2
+      round@2  d1r1c1      round@2 round@3
+      wide@2   d1r1c1      wide@2
+      """)
+  })
+}
+
+type Side = Int where 1 <= it <= 13
+
+fn file_of(outlines: [Text]) -> Text {
+  image = `{"width": 12, "height": 12, "slices": 4, "pixel_um": 1, "slice_um": 1}`
+  "\{\"image\": {image}, \"outlines\": [{outlines.join(", ")}]}"
+}
+
+test "any tiling prints counts that add up to the model's cells, in any order of outlines" (
+  sketches: List<Sketch>,
+  width: Side,
+  height: Side,
+  depth: Side,
+) with scenarios {
+  var outlines = List<Text>()
+  for index, sketch in sketches.first_items(8) {
+    points = sketch.points().map(((x, y)) => "[{x}, {y}]").join(", ")
+    outlines.push("\{\"id\": \"{index}\", \"slice\": {sketch.slice}, \"points\": [{points}]}")
+  }
+
+  command = "- --frame {width}x{height} --depth {depth}"
+  with_tool(() => {
+    report = run_command(command, input: file_of(outlines)).stdout
+    expect report == run_command(command, input: file_of(outlines.reversed())).stdout
+    volumes = report.lines().filter(line => line.starts_with("d"))
+    expect volumes.size == 12.ceil_div(width) * 12.ceil_div(height) * 4.ceil_div(depth)
+    expect volumes.sum(line => line.words().get(4)?.to_int() else panic("a volume has a count"))
+      == Set.of(model_labels(outlines_of(sketches))).size
   })
 }
 

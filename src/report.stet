@@ -11,6 +11,7 @@ const um3_per_mm3 = 1000000000.0
 
 pub table Section | title: Str {
   counts          | "Counts per volume"
+  cells           | "Cells"
   decisions       | "Borderline decisions"
   links           | "Ambiguous links"
 }
@@ -30,6 +31,7 @@ pub fn text(census: Census) -> Text {
 fn Section.rows(self, census: Census) -> List<List<Text>> {
   match self {
     :counts => count_rows(census)
+    :cells => cell_rows(census)
     :decisions => decision_rows(census)
     :links => link_rows(census)
   }
@@ -64,6 +66,17 @@ fn count_rows(census: Census) -> List<List<Text>> {
 
   label: List<Text> = ["total", "", "", ""]
   rows.push(label + measures(census.totals.values().sum(), total_um3))
+  rows
+}
+
+fn cell_rows(census: Census) -> List<List<Text>> {
+  var rows: List<List<Text>> = [["cell", "counted_in", "outlines"]]
+  for cell in census.cells {
+    home = census.grid.home(cell.runs)?.name() else "-"
+    outlines = cell.outlines.map(index => census.specimen.outlines[index].name())
+    rows.push([census.name_of(cell), home, outlines.join(" ")])
+  }
+
   rows
 }
 
