@@ -45,7 +45,8 @@ fn summary(census: Census) -> Text {
   outlines = census.specimen.outlines.size.with_noun("outline", "outlines")
   cells = census.cells.size.with_noun("cell", "cells")
   links = census.ambiguities.size.with_noun("link", "links")
-  "{outlines}, {cells}, {census.totals.values().sum()} counted, {links} to review"
+  counted = census.totals.values().sum().with_commas()
+  "{outlines}, {cells}, {counted} counted, {links} to review"
 }
 
 fn count_rows(census: Census) -> List<List<Text>> {
