@@ -17,3 +17,19 @@
 4. Outlines that overlap in adjacent slices are one cell, counted at the depth where it first appears.
 5. Every borderline decision comes with its reason.
 6. Every ambiguous link is listed for review.
+
+## Other rules
+- A frame or a depth at the end of its range is cut short, and its density uses the smaller volume.
+- A step that's less than the frame is refused, since overlapping frames could count a cell twice.
+- An outline that crosses itself covers all that it winds around. One or two points are an outline too.
+- Outlines in one slice are never linked directly, even if they overlap.
+- A volume gives a decision only for a cell that has a pixel inside it. It lists every such cell that
+  it rejects. It lists one that it counts if that reaches the top or right edge, goes deeper, is in
+  slice 1, or reaches the image's edge.
+- A missing slice is suspected where one cell's outline has no link down, and overlaps another cell's
+  outline two slices below that has no link up. Longer gaps aren't looked for.
+- A second tracing is suspected where two cells share at least half of the smaller outline in a slice.
+- Ambiguous links are listed for the whole specimen, even outside the frames.
+- The order of outlines in the file changes nothing. Cells are listed by first slice, and then by id.
+- An unknown field in the file is refused. Sizes go up to 100,000,000 pixels or slices, and
+  `pixel_um` and `slice_um` from 0.000001 to 1,000,000, so that the arithmetic can't overflow.
