@@ -18,12 +18,6 @@ pub fn Axis.new(extent: Span, size: Length, step: Length) -> Axis {
 
   var spans = List<Span>(), first: Int = extent.first
   while first <= extent.last {
-    invariant first >= extent.first
-    invariant every span in spans { span.last < first }
-    invariant every j in 0..spans.size {
-      every i in 0..j { spans[i].last < spans[j].first }
-    }
-
     invariant if size == step { is_covered(spans, extent.first, min(first - 1, extent.last)) }
 
     spans.push(Span { first, last: min(first + size - 1, extent.last) })

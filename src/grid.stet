@@ -66,6 +66,7 @@ fn Grid.earliest_met(self, cell: [Run]) -> Place? {
 
   var earliest: Place? = none
   for index, run in cell {
+    // No run so far meets a volume before `earliest`, so only that one could count the cell.
     invariant @is_earliest_met(earliest, cell[..index])
 
     place = @leftmost_met(run) else continue
