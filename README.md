@@ -38,9 +38,9 @@ distance between slices, in micrometers.
 | `--depth N` | slices in each volume | all |
 | `--x`, `--y`, `--slices FROM-TO` | the part to lay frames over, ends included | the whole image |
 
-This samples a quarter of the area, and keeps slice 1 only to look up which cells began higher:
+This samples four spaced frames, and keeps slice 1 only to look up which cells began higher:
 
-    tmp/main examples/tissue.json --frame 50x50 --step 100x100 --slices 2-4
+    tmp/main examples/tissue.json --frame 60x60 --step 100x100 --slices 2-4
 
 A volume counts a cell that has a pixel inside it, wasn't in an earlier slice, and neither touches
 nor lies partly beyond the forbidden line in any of the volume's slices.
@@ -66,7 +66,8 @@ Proved, for a cell that's any set of pixels:
 - At most one volume of a grid counts it, and exactly one if all its pixels lie in the grid's volumes.
 - With no range and no longer step, frames of any size cover the whole image and every slice.
 - A volume never counts a cell that touches its forbidden line in one of its slices, or whose first
-  slice is outside it. Crossing only the top or right edge, or going deeper, doesn't reject a cell.
+  slice is outside it. It always counts one that has a pixel inside, and none further left, further
+  down or in an earlier slice.
 - Each volume's total is the number of cells that this rule gives it.
 
 Only tested:
