@@ -14,10 +14,14 @@ pub type Axis { pub readonly spans: List<Span> }
 pub fn Axis.new(extent: Span, size: Length, step: Length) -> Axis {
   require size <= step
 
+  claim result.is_spaced(extent, size, step)
+  claim every span in result.spans { extent.first <= span.first and span.last <= extent.last }
   claim if size == step { result.covers(extent.first, extent.last) }
 
   var spans = List<Span>(), first: Int = extent.first
   while first <= extent.last {
+    invariant first == extent.first + spans.size * step
+    invariant every i, span in spans { span.first == extent.first + i * step }
     invariant if size == step { is_covered(spans, extent.first, min(first - 1, extent.last)) }
 
     spans.push(Span { first, last: min(first + size - 1, extent.last) })
@@ -25,6 +29,14 @@ pub fn Axis.new(extent: Span, size: Length, step: Length) -> Axis {
   }
 
   Axis { spans }
+}
+
+// Whether a span starts at every `step` along `extent`, and has `size` positions or all that
+// remain.
+pub spec fn Axis.is_spaced(self, extent: Span, size: Int, step: Int) -> Bool {
+  extent.first + @spans.size * step > extent.last and every i, span in @spans {
+    span.first == extent.first + i * step and span.last == min(span.first + size - 1, extent.last)
+  }
 }
 
 spec fn is_covered(spans: [Span], first: Int, last: Int) -> Bool {

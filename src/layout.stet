@@ -15,9 +15,42 @@ spec fn Spacing.tiles_everything(self) -> Bool {
   @range is none and (@step is none or @step == @size)
 }
 
+pub spec fn Layout.tiles_everything(self) -> Bool {
+  @across.tiles_everything() and @down.tiles_everything() and @depth.tiles_everything()
+}
+
+// Whether the range is inside `whole`, and the frames don't overlap.
+spec fn Spacing.fits(self, whole: Span) -> Bool {
+  range = @range else whole
+  size = @size else (range.last - range.first + 1)
+  whole.first <= range.first and range.last <= whole.last and size <= (@step else size)
+}
+
+pub spec fn Layout.fits(self, image: Image) -> Bool {
+  @across.fits(Span { first: 0, last: image.width - 1 })
+    and @down.fits(Span { first: 0, last: image.height - 1 })
+    and @depth.fits(Span { first: 1, last: image.slices })
+}
+
+spec fn Spacing.describes(self, axis: Axis, whole: Span) -> Bool {
+  range = @range else whole
+  size = @size else (range.last - range.first + 1)
+  axis.is_spaced(range, size, @step else size)
+}
+
+// Whether the grid has just the frames that were asked for, each in its place and of its size.
+pub spec fn Layout.describes(self, grid: Grid, image: Image) -> Bool {
+  @across.describes(grid.columns, Span { first: 0, last: image.width - 1 })
+    and @down.describes(grid.rows, Span { first: 0, last: image.height - 1 })
+    and @depth.describes(grid.layers, Span { first: 1, last: image.slices })
+}
+
 pub fn Layout.grid(self, image: Image) -> Grid {
+  claim succeeds == @fits(image)
+  claim if succeeds { @describes(result, image) }
+
   // Frames of any size tile the whole specimen, unless they're given a range or a longer step.
-  claim if @across.tiles_everything() and @down.tiles_everything() and @depth.tiles_everything() {
+  claim if @tiles_everything() {
     succeeds
       and result.columns.covers(0, image.width - 1)
       and result.rows.covers(0, image.height - 1)
