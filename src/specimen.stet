@@ -18,6 +18,10 @@ pub data Image {
   slice_um: Micrometers,
 }
 
+pub spec fn Image.holds(self, run: Run) -> Bool {
+  run.right < @width and run.y < @height and 1 <= run.slice <= @slices
+}
+
 data Tracing { id: Id, slice: Length, points: Points }
 data TracingFile is Json { image: Image, outlines: List<Tracing> }
 
@@ -26,14 +30,70 @@ pub data Outline { id: Text, slice: Length, runs: List<Run> }
 pub fn Outline.name(self) -> Text { "{@id}@{@slice}" }
 
 // The outlines are sorted by slice and then by id, so their order in the file changes nothing.
-pub data Specimen { image: Image, outlines: List<Outline> }
+pub type Specimen { pub readonly image: Image, pub readonly outlines: List<Outline> }
+  claim is_sorted_by_slice(@outlines)
+  // Each outline has a pixel, and all of its pixels are in its own slice and inside the image.
+  claim every outline in @outlines { outline.lies_in(@image) }
+
+pub spec fn is_sorted_by_slice(outlines: [Outline]) -> Bool {
+  every j in 0..outlines.size {
+    every i in 0..j { outlines[i].slice <= outlines[j].slice }
+  }
+}
+
+pub spec fn Outline.lies_in(self, image: Image) -> Bool {
+  @runs.size > 0 and every run in @runs { run.slice == @slice and image.holds(run) }
+}
 
 pub data Invalid { message: Text }
 
 pub fn parse(source: [u8]) -> Specimen {
   file = json.decode_strict<TracingFile>(source) catch e { fail Invalid { message: "{e}" } }
+  Specimen.of(file)
+}
+
+// Whether every point is inside the image, and no slice has an id twice.
+spec fn is_valid(tracings: [Tracing], image: Image) -> Bool {
+  every j, tracing in tracings {
+    tracing.slice <= image.slices
+      and (every point in tracing.points { point.0 < image.width and point.1 < image.height })
+      and every i in 0..j {
+        tracings[i].slice != tracing.slice or tracings[i].id != tracing.id
+      }
+  }
+}
+
+spec fn Outline.is_filled_from(self, tracing: Tracing) -> Bool {
+  @id == tracing.id
+    and @slice == tracing.slice
+    and @runs == pixels.fill(tracing.slice, tracing.points)
+}
+
+fn Specimen.of(file: TracingFile) -> Specimen {
+  claim succeeds == is_valid(file.outlines, file.image)
+
+  // Each of the file's outlines is kept, and none is added.
+  claim if succeeds {
+    identical(result.image, file.image)
+      and result.outlines.size == file.outlines.size
+      and every tracing in file.outlines {
+        any outline in result.outlines { outline.is_filled_from(tracing) }
+      }
+  }
+
   var outlines = List<Outline>(), seen = Set<(Int, Text)>()
-  for tracing in file.outlines {
+  for index, tracing in file.outlines {
+    invariant is_valid(file.outlines[..index], file.image)
+    invariant outlines.size == index
+    invariant every i in 0..index { outlines[i].is_filled_from(file.outlines[i]) }
+    invariant every outline in outlines { outline.lies_in(file.image) }
+    invariant every i in 0..index { seen.has((file.outlines[i].slice, file.outlines[i].id)) }
+    invariant every name in seen {
+      any i in 0..index {
+        name.0 == file.outlines[i].slice and name.1 == file.outlines[i].id
+      }
+    }
+
     if problem_with(tracing, file.image) is some(problem) { refuse(tracing, problem) }
     if not seen.add((tracing.slice, tracing.id)) {
       refuse(tracing, "another outline in that slice has the same id")
