@@ -200,19 +200,139 @@ fn shared_by_pair(runs: [OwnedRun], next: Size) -> Map<(Size, Size), Int> {
 
 pub fn Overlap.is_link(self) -> Bool { @slices_apart == 1 }
 
+// The linking rule. Two outlines are in the same cell just when a chain of links joins them.
+pub spec fn are_cells_of(cells: [Cell], outlines: [Outline]) -> Bool {
+  is_partition(cells, outlines) and every cell in cells {
+    cuts_no_link(cell.outlines, outlines) and cell.is_connected(outlines)
+  }
+}
+
+// Whether each outline is in exactly one cell, and each cell has just the pixels of its outlines.
+pub spec fn is_partition(cells: [Cell], outlines: [Outline]) -> Bool {
+  (every cell in cells { cell.is_made_of(outlines, outlines.size) })
+    and every index in 0..outlines.size { cells.count(cell => cell.outlines.has(index)) == 1 }
+}
+
+// Whether the cell has one or more of the outlines before `end`, in order, and just their pixels.
+pub spec fn Cell.is_made_of(self, outlines: [Outline], end: Int) -> Bool {
+  @outlines.size > 0
+    and (every index in @outlines { index < end })
+    and (every j in 0..@outlines.size {
+      every i in 0..j { @outlines[i] < @outlines[j] }
+    })
+    and @runs == @outlines.flat_map(index => runs_at(outlines, index))
+}
+
+spec fn runs_at(outlines: [Outline], index: Size) -> List<Run> {
+  if index < outlines.size { outlines[index].runs } else { [] }
+}
+
+// Whether outlines that overlap in adjacent slices are both in the group, or both outside it.
+pub spec fn cuts_no_link(group: [Size], outlines: [Outline]) -> Bool {
+  every upper in 0..outlines.size {
+    every lower in 0..outlines.size {
+      if are_linked(outlines[upper], outlines[lower]) { group.has(upper) == group.has(lower) }
+    }
+  }
+}
+
+pub spec fn are_linked(upper: Outline, lower: Outline) -> Bool {
+  lower.slice == upper.slice + 1 and share_a_pixel(upper, lower)
+}
+
+// Whether links hold the cell together, so that any way of dividing it would cut one.
+pub spec fn Cell.is_connected(self, outlines: [Outline]) -> Bool {
+  every group: List<Size> {
+    if cuts_no_link(group, outlines) {
+      every a in @outlines {
+        every b in @outlines { group.has(a) == group.has(b) }
+      }
+    }
+  }
+}
+
 // Returns the cells in the order of their first outlines.
 pub fn cells(outlines: [Outline], found: [Overlap]) -> List<Cell> {
+  proved require lists_links(found, outlines)
+  claim are_cells_of(result, outlines)
+
+  grouped(outlines, roots(outlines, found))
+}
+
+pub spec fn lists_links(found: [Overlap], outlines: [Outline]) -> Bool {
+  (every overlap in found {
+    overlap.upper < outlines.size
+      and overlap.lower < outlines.size
+      and overlap.is_link() == are_linked(outlines[overlap.upper], outlines[overlap.lower])
+  })
+    and every upper in 0..outlines.size {
+      every lower in 0..outlines.size {
+        if are_linked(outlines[upper], outlines[lower]) {
+          any overlap in found { overlap.upper == upper and overlap.lower == lower }
+        }
+      }
+    }
+}
+
+// Labels each outline with the first outline of its cell.
+fn roots(outlines: [Outline], found: [Overlap]) -> List<Size> {
+  proved require lists_links(found, outlines)
+  claim result.size == outlines.size
+  claim every overlap in found {
+    if overlap.is_link() { result[overlap.upper] == result[overlap.lower] }
+  }
+
+  claim every group: List<Size> {
+    if cuts_no_link(group, outlines) {
+      every index, root in result { group.has(index) == group.has(root) }
+    }
+  }
+
   var linked = graph.UnionFind()
-  for overlap in found {
+  for done, overlap in found {
+    invariant every link in found[..done] {
+      if link.is_link() {
+        linked.smallest_in_set(link.upper) == linked.smallest_in_set(link.lower)
+      }
+    }
+
+    invariant every index in 0..outlines.size { 0 <= linked.smallest_in_set(index) < outlines.size }
+    invariant every group: List<Size> {
+      if cuts_no_link(group, outlines) {
+        every index in 0..outlines.size {
+          group.has(index) == group.has(linked.smallest_in_set(index))
+        }
+      }
+    }
+
     if overlap.is_link() { _ = linked.union(overlap.upper, overlap.lower) }
   }
 
+  linked.labels(outlines.size)
+}
+
+// Makes a cell of the outlines that have each label.
+fn grouped(outlines: [Outline], labels: [Size]) -> List<Cell> {
+  proved require labels.size == outlines.size
+  claim is_partition(result, outlines)
+  claim every cell in result {
+    any root: Size { cell.has_all_labeled(root, labels, labels.size) }
+  }
+
   var by_root = Map<Size, Cell>()
-  for index, root in linked.labels(outlines.size) {
+  for index, root in labels {
+    invariant every i in 0..index { by_root.has(labels[i]) }
+    invariant every _, cell in by_root { cell.is_made_of(outlines, index) }
+    invariant every key, cell in by_root { cell.has_all_labeled(key, labels, index) }
+
     edit cell = by_root.get_or_insert(root, Cell { outlines: [], runs: [] })
     cell.outlines.push(index)
     cell.runs.extend(outlines[index].runs)
   }
 
   by_root.values()
+}
+
+spec fn Cell.has_all_labeled(self, root: Size, labels: [Size], end: Int) -> Bool {
+  every index in 0..min(end, labels.size) { @outlines.has(index) == (labels[index] == root) }
 }
