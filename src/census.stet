@@ -1,4 +1,5 @@
 // Everything that's found out about one specimen under one layout.
+import ./frame { counts }
 import ./grid { Grid, Place }
 import ./layout { Layout }
 import ./links { Cell }
@@ -6,21 +7,78 @@ import ./review { Ambiguity }
 import ./specimen { Specimen }
 import ./tally
 
-pub data Census {
-  specimen: Specimen,
-  grid: Grid,
-  cells: List<Cell>,
-  totals: Map<Place, Int>,
-  ambiguities: List<Ambiguity>,
+// Only `Census.new` can make one, so its claims cover whatever is reported.
+pub type Census {
+  pub readonly specimen: Specimen,
+  pub readonly grid: Grid,
+  pub readonly cells: List<Cell>,
+  pub readonly totals: Map<Place, Int>,
+  pub readonly ambiguities: List<Ambiguity>,
 }
 
 pub fn Census.new(take specimen: Specimen, layout: Layout) -> Census {
+  claim succeeds == layout.fits((old specimen).image)
+
+  // The frames are those that were asked for, and the cells are those of the specimen.
+  claim if succeeds {
+    identical(result.specimen, old specimen)
+      and layout.describes(result.grid, result.specimen.image)
+      and links.are_cells_of(result.cells, result.specimen.outlines)
+  }
+
+  // Each volume's total is the number of cells that the counting rule gives it.
+  claim if succeeds {
+    every place: Place {
+      (result.totals.get(place) else 0)
+        == result.cells.count(cell => is_counted_at(result.grid, place, cell))
+    }
+  }
+
+  // No cell is counted twice.
+  claim if succeeds {
+    result.totals.values().sum() <= result.cells.size
+      and every cell in result.cells { is_counted_at_most_once(result.grid, cell) }
+  }
+
+  // A tiling counts every cell.
+  claim if layout.tiles_everything() {
+    succeeds and result.totals.values().sum() == result.cells.size and every cell in result.cells {
+      any place: Place { is_counted_at(result.grid, place, cell) }
+    }
+  }
+
   grid = layout.grid(specimen.image)
   overlaps = links.overlaps(specimen.outlines, review.reach)
   cells = links.cells(specimen.outlines, overlaps)
+  prove every cell in cells {
+    cell.runs.size > 0 and every run in cell.runs { specimen.image.holds(run) }
+  }
+
+  prove if layout.tiles_everything() {
+    every cell in cells { grid.covers(cell.runs) and grid.home(cell.runs) is not none }
+  }
+
+  prove every cell in cells { is_counted_at_most_once(grid, cell) } by {
+    prove every place: Place {
+      if is_counted_at(grid, place, cell) { grid.home(cell.runs) == place }
+    }
+  }
+
   totals = tally.tally(grid, cells)
   ambiguities = review.ambiguities(specimen.outlines, overlaps, cells)
   Census { specimen, grid, cells, totals, ambiguities }
+}
+
+spec fn is_counted_at(grid: Grid, place: Place, cell: Cell) -> Bool {
+  grid.has(place) and counts(grid.volume(place), cell.runs)
+}
+
+spec fn is_counted_at_most_once(grid: Grid, cell: Cell) -> Bool {
+  every place: Place {
+    every other: Place {
+      if is_counted_at(grid, place, cell) and is_counted_at(grid, other, cell) { place == other }
+    }
+  }
 }
 
 // A cell goes by the name of its first outline.
