@@ -47,15 +47,26 @@ spec fn has_overlaps_before(found: [Overlap], outlines: [Outline], reach: Int, e
   }
 }
 
+pub spec fn has_no_pair_twice(found: [Overlap]) -> Bool {
+  every j in 0..found.size {
+    every i in 0..j {
+      found[i].upper != found[j].upper or found[i].lower != found[j].lower
+    }
+  }
+}
+
 // Returns each pair of outlines that share pixels and are at most `reach` slices apart, in order.
 pub fn overlaps(outlines: [Outline], reach: Coordinate) -> List<Overlap> {
   proved require is_sorted_by_slice(outlines)
   claim lists_overlaps(result, outlines, reach)
+  claim has_no_pair_twice(result)
 
   var found = List<Overlap>(), start = 0
   while start < outlines.size {
     invariant every overlap in found { overlap.is_real(outlines, reach) }
     invariant has_overlaps_before(found, outlines, reach, start)
+    invariant has_no_pair_twice(found)
+    invariant every overlap in found { overlap.upper < start }
 
     slice = outlines[start].slice
     next = outlines.partition_point(outline => outline.slice <= slice)
@@ -64,6 +75,11 @@ pub fn overlaps(outlines: [Outline], reach: Coordinate) -> List<Overlap> {
     for (upper, lower), shared_pixels in shared {
       invariant every overlap in found { overlap.is_real(outlines, reach) }
       invariant has_overlaps_before(found, outlines, reach, start)
+      invariant has_no_pair_twice(found)
+      invariant every overlap in found {
+        overlap.upper < next and not _rest.has((overlap.upper, overlap.lower))
+      }
+
       invariant every pair, _ in shared {
         _rest.has(pair)
           or any overlap in found { overlap.upper == pair.0 and overlap.lower == pair.1 }

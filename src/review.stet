@@ -1,5 +1,5 @@
 // Finds the overlaps where linking, or not linking, may have changed the count.
-import ./links { Cell, Overlap }
+import ./links { Cell, Overlap, are_linked }
 import ./pixels
 import ./specimen { Outline }
 
@@ -20,16 +20,71 @@ pub data Ambiguity { overlap: Overlap, doubts: List<Doubt> }
 // What one outline's links make of it.
 type Standing { area: Int, cell: Int = 0, links_up: Int = 0, links_down: Int = 0 }
 
-pub fn ambiguities(outlines: [Outline], overlaps: [Overlap], cells: [Cell]) -> List<Ambiguity> {
-  var standings = outlines.map(outline => Standing { area: pixels.area(outline.runs) })
-  for index, cell in cells {
-    for outline in cell.outlines { standings[outline].cell = index }
+// What each doubt means, in terms of the outlines. It believes the overlap's `shared_pixels`.
+spec fn Doubt.is_true_of(self, overlap: Overlap, outlines: [Outline], cells: [Cell]) -> Bool {
+  upper = outlines.get(overlap.upper) else return false
+  lower = outlines.get(overlap.lower) else return false
+  shares_half = 2 * overlap.shared_pixels >= min(pixel_count(upper), pixel_count(lower))
+  are_two_cells = not are_one_cell(cells, overlap.upper, overlap.lower)
+  match self {
+    :split => are_linked(upper, lower)
+      and any i, other in outlines { i != overlap.lower and are_linked(upper, other) }
+    :merge => are_linked(upper, lower)
+      and any i, other in outlines { i != overlap.upper and are_linked(other, lower) }
+    :slight => are_linked(upper, lower) and not shares_half
+    :gap => lower.slice == upper.slice + 2 and are_two_cells and every other in outlines {
+      not are_linked(upper, other) and not are_linked(other, lower)
+    }
+    :duplicate => lower.slice == upper.slice and are_two_cells and shares_half
   }
+}
 
-  for overlap in overlaps {
-    if not overlap.is_link() { continue }
-    standings[overlap.upper].links_down += 1
-    standings[overlap.lower].links_up += 1
+spec fn pixel_count(outline: Outline) -> Int { outline.runs.sum(run => run.right - run.left + 1) }
+
+spec fn are_one_cell(cells: [Cell], a: Size, b: Size) -> Bool {
+  any cell in cells { cell.outlines.has(a) and cell.outlines.has(b) }
+}
+
+// Whether just the doubtful overlaps are listed, each with just the doubts that are true of it.
+pub spec fn lists_doubts(
+  listed: [Ambiguity],
+  overlaps: [Overlap],
+  outlines: [Outline],
+  cells: [Cell],
+) -> Bool {
+  (every entry in listed {
+    overlaps.has(entry.overlap) and entry.doubts.size > 0 and every doubt: Doubt {
+      entry.doubts.has(doubt) == doubt.is_true_of(entry.overlap, outlines, cells)
+    }
+  })
+    and every overlap in overlaps {
+      every doubt: Doubt {
+        if doubt.is_true_of(overlap, outlines, cells) {
+          any entry in listed { entry.overlap == overlap }
+        }
+      }
+    }
+}
+
+pub fn ambiguities(outlines: [Outline], overlaps: [Overlap], cells: [Cell]) -> List<Ambiguity> {
+  proved require links.lists_overlaps(overlaps, outlines, reach),
+    links.lists_links(overlaps, outlines)
+  proved require links.has_no_pair_twice(overlaps), links.is_partition(cells, outlines)
+  claim lists_doubts(result, overlaps, outlines, cells)
+
+  standings = standings_of(outlines, overlaps, cells)
+  prove every overlap in overlaps {
+    every doubt: Doubt {
+      doubt.applies(overlap, standings[overlap.upper], standings[overlap.lower])
+        == doubt.is_true_of(overlap, outlines, cells)
+    }
+  } by {
+    counting_links_down(outlines, overlaps, overlap)
+    counting_links_up(outlines, overlaps, overlap)
+    prove (standings[overlap.upper].cell == standings[overlap.lower].cell)
+        == are_one_cell(cells, overlap.upper, overlap.lower) by {
+      prove cells[standings[overlap.upper].cell].outlines.has(overlap.upper)
+    }
   }
 
   overlaps.filter_map(overlap => {
@@ -38,6 +93,85 @@ pub fn ambiguities(outlines: [Outline], overlaps: [Overlap], cells: [Cell]) -> L
     doubts = Doubt.all.filter(doubt => doubt.applies(overlap, upper, lower))
     if doubts.is_empty() { none } else { Ambiguity { overlap, doubts } }
   })
+}
+
+spec fn links_down(overlaps: [Overlap], outline: Int) -> Int {
+  overlaps.count(overlap => overlap.is_link() and overlap.upper == outline)
+}
+
+spec fn links_up(overlaps: [Overlap], outline: Int) -> Int {
+  overlaps.count(overlap => overlap.is_link() and overlap.lower == outline)
+}
+
+proof fn counting_links_down(outlines: [Outline], overlaps: [Overlap], overlap: Overlap) {
+  require links.lists_links(overlaps, outlines),
+    links.has_no_pair_twice(overlaps),
+    overlaps.has(overlap)
+  claim (links_down(overlaps, overlap.upper) == 0)
+    == every other in outlines { not are_linked(outlines[overlap.upper], other) }
+  claim if overlap.is_link() {
+    (links_down(overlaps, overlap.upper) > 1) == any i, other in outlines {
+      i != overlap.lower and are_linked(outlines[overlap.upper], other)
+    }
+  }
+}
+
+proof fn counting_links_up(outlines: [Outline], overlaps: [Overlap], overlap: Overlap) {
+  require links.lists_links(overlaps, outlines),
+    links.has_no_pair_twice(overlaps),
+    overlaps.has(overlap)
+  claim (links_up(overlaps, overlap.lower) == 0)
+    == every other in outlines { not are_linked(other, outlines[overlap.lower]) }
+  claim if overlap.is_link() {
+    (links_up(overlaps, overlap.lower) > 1) == any i, other in outlines {
+      i != overlap.upper and are_linked(other, outlines[overlap.lower])
+    }
+  }
+}
+
+fn standings_of(outlines: [Outline], overlaps: [Overlap], cells: [Cell]) -> List<Standing> {
+  proved require links.is_partition(cells, outlines)
+  claim result.size == outlines.size
+  claim every i, standing in result {
+    standing.area == pixel_count(outlines[i])
+      and standing.links_down == links_down(overlaps, i)
+      and standing.links_up == links_up(overlaps, i)
+  }
+
+  claim every i, standing in result {
+    0 <= standing.cell < cells.size
+      and every k, cell in cells { cell.outlines.has(i) == (standing.cell == k) }
+  }
+
+  var standings = outlines.map(outline => Standing { area: pixels.area(outline.runs) })
+  for index, cell in cells {
+    invariant every i, standing in standings {
+      standing.area == pixel_count(outlines[i])
+        and standing.links_down == 0
+        and standing.links_up == 0
+    }
+
+    invariant every i, standing in standings {
+      every k in 0..index {
+        if cells[k].outlines.has(i) { standing.cell == k }
+      }
+    }
+
+    for outline in cell.outlines { standings[outline].cell = index }
+  }
+
+  for done, overlap in overlaps {
+    invariant every i, standing in standings {
+      standing.links_down == links_down(overlaps[..done], i)
+        and standing.links_up == links_up(overlaps[..done], i)
+    }
+
+    if not overlap.is_link() { continue }
+    standings[overlap.upper].links_down += 1
+    standings[overlap.lower].links_up += 1
+  }
+
+  standings
 }
 
 fn Doubt.applies(self, overlap: Overlap, upper: Standing, lower: Standing) -> Bool {
