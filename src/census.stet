@@ -15,6 +15,7 @@ pub type Census {
   pub readonly totals: Map<Place, Int>,
   pub readonly ambiguities: List<Ambiguity>,
 }
+  claim every cell in @cells { cell.runs.size > 0 }
 
 pub fn Census.new(take specimen: Specimen, layout: Layout) -> Census {
   claim succeeds == layout.fits((old specimen).image)

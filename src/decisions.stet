@@ -1,6 +1,6 @@
 // Says why each volume that a cell reaches counts it or rejects it. The grid has already decided
 // which, so nothing here can change a count.
-import ./frame { Volume }
+import ./frame { Volume, counts }
 import ./grid { Grid, Place }
 import ./pixels { Run }
 import ./specimen { Image }
@@ -28,14 +28,89 @@ pub table LinePart   | text: Str {
   downward_extension | "downward extension"
 }
 
+spec fn has_pixel(cell: [Run], pixel: Pixel) -> Bool {
+  any run in cell {
+    run.slice == pixel.slice and run.y == pixel.y and run.left <= pixel.x <= run.right
+  }
+}
+
+// The corner belongs to the bottom edge.
+spec fn LinePart.passes_through(self, volume: Volume, x: Int, y: Int) -> Bool {
+  match self {
+    :left_edge => x == volume.xs.first - 1 and volume.ys.first <= y <= volume.ys.last
+    :bottom_edge => y == volume.ys.last + 1 and volume.xs.first - 1 <= x <= volume.xs.last
+    :upward_extension => x == volume.xs.first - 1 and y < volume.ys.first
+    :downward_extension => x == volume.xs.last and y > volume.ys.last + 1
+  }
+}
+
+spec fn Rejection.is_true_of(self, volume: Volume, cell: [Run]) -> Bool {
+  match self {
+    :appears_earlier(slice) => slice < volume.slices.first
+      and (any run in cell { run.slice == slice })
+      and every run in cell { run.slice >= slice }
+    :touches(part, pixel) => has_pixel(cell, pixel)
+      and volume.slices.first <= pixel.slice <= volume.slices.last
+      and part.passes_through(volume, pixel.x, pixel.y)
+    :lobe_beyond(pixel) => has_pixel(cell, pixel)
+      and volume.slices.first <= pixel.slice <= volume.slices.last
+      and (pixel.x < volume.xs.first - 1
+        or (pixel.y > volume.ys.last + 1 and pixel.x < volume.xs.last))
+  }
+}
+
+// What each remark means is left to `is_close`, which is only tested.
+spec fn Verdict.is_true_of(self, volume: Volume, image: Image, cell: [Run]) -> Bool {
+  match self {
+    :counted(remarks) => counts(volume, cell)
+      and every way: Closeness { remarks.has(way) == comes_close(way, volume, image, cell) }
+    :rejected(reason) => not counts(volume, cell) and reason.is_true_of(volume, cell)
+  }
+}
+
+spec fn comes_close(way: Closeness, volume: Volume, image: Image, cell: [Run]) -> Bool {
+  any run in cell { is_close(way, volume, image, run) }
+}
+
+spec fn is_borderline(volume: Volume, image: Image, cell: [Run]) -> Bool {
+  (any run in cell { volume.meets(run) })
+    and (not counts(volume, cell) or any way: Closeness { comes_close(way, volume, image, cell) })
+}
+
 // Returns a decision for each volume that has a pixel of the cell, except for one that counts it
 // with nothing to remark on.
 pub fn borderline(grid: Grid, image: Image, cell: [Run]) -> List<Decision> {
+  proved require cell.size > 0
+
+  claim every place: Place {
+    (any decision in result { decision.place == place })
+      == (grid.has(place) and is_borderline(grid.volume(place), image, cell))
+  }
+
+  // Each verdict agrees with the counting rule, and its reason is true.
+  claim every decision in result {
+    grid.has(decision.place)
+      and decision.verdict.is_true_of(grid.volume(decision.place), image, cell)
+  }
+
   home = grid.home(cell)
   first_slice = cell.map(run => run.slice).min() else panic("a cell has a pixel")
   strips = runs_by_column(grid, cell)
   var decisions = List<Decision>()
-  for place in places_met(grid, cell) {
+  places = places_met(grid, cell)
+  for index, place in places {
+    invariant every decision in decisions {
+      grid.has(decision.place)
+        and is_borderline(grid.volume(decision.place), image, cell)
+        and decision.verdict.is_true_of(grid.volume(decision.place), image, cell)
+    }
+
+    invariant every done in places[..index] {
+      if is_borderline(grid.volume(done), image, cell) {
+        any decision in decisions { decision.place == done }
+      }
+    }
+
     volume = grid.volume(place)
     if place == home {
       remarks = Closeness.all.filter(way => cell.any(run => is_close(way, volume, image, run)))
@@ -54,26 +129,80 @@ pub fn borderline(grid: Grid, image: Image, cell: [Run]) -> List<Decision> {
   decisions
 }
 
+spec fn is_met(grid: Grid, place: Place, runs: [Run]) -> Bool {
+  grid.has(place) and any run in runs { grid.volume(place).meets(run) }
+}
+
 fn places_met(grid: Grid, cell: [Run]) -> List<Place> {
+  claim every place: Place { result.has(place) == is_met(grid, place, cell) }
+
   var places = Set<Place>()
-  for run in cell {
+  for index, run in cell {
+    invariant every place: Place { places.has(place) == is_met(grid, place, cell[..index]) }
+
     layer = grid.layers.find(run.slice, run.slice) else continue
     row = grid.rows.find(run.y, run.y) else continue
     (start, end) = grid.columns.overlapping(run.left, run.right)
-    for column in start..end { _ = places.add(Place { layer, row, column }) }
+    for column in start..end {
+      invariant every place: Place {
+        places.has(place)
+          == (is_met(grid, place, cell[..index])
+            or (place.layer == layer and place.row == row and start <= place.column < column))
+      }
+
+      _ = places.add(Place { layer, row, column })
+    }
   }
 
   places.keys().sorted_by(place => (place.layer, place.row, place.column))
 }
 
+// Whether the run is in the volume's slices, and in a pixel column that its forbidden line uses.
+spec fn is_in_strip(volume: Volume, run: Run) -> Bool {
+  volume.slices.first <= run.slice <= volume.slices.last
+    and run.left <= volume.xs.last
+    and run.right >= volume.xs.first - 1
+}
+
+spec fn is_strip_of(strip: [Run], volume: Volume, cell: [Run]) -> Bool {
+  (every run in strip { cell.has(run) and is_in_strip(volume, run) }) and every run in cell {
+    if is_in_strip(volume, run) { strip.has(run) }
+  }
+}
+
+spec fn strip_at(strips: Map<(Size, Size), List<Run>>, place: Place) -> [Run] {
+  strips.get((place.layer, place.column)) else []
+}
+
 // For each layer and column, the runs that could touch its forbidden lines. Dense tissue can link
 // into one huge cell, and searching all of that for every frame would take too long.
 fn runs_by_column(grid: Grid, cell: [Run]) -> Map<(Size, Size), List<Run>> {
+  claim every place: Place {
+    if grid.has(place) {
+      is_strip_of(strip_at(result, place), grid.volume(place), cell)
+    }
+  }
+
   var strips = Map<(Size, Size), List<Run>>()
-  for run in cell {
+  for index, run in cell {
+    invariant every place: Place {
+      if grid.has(place) {
+        is_strip_of(strip_at(strips, place), grid.volume(place), cell[..index])
+      }
+    }
+
     layer = grid.layers.find(run.slice, run.slice) else continue
     (start, end) = grid.columns.overlapping(run.left, run.right + 1)
-    for column in start..end { strips.get_or_insert((layer, column), []).push(run) }
+    for column in start..end {
+      invariant every place: Place {
+        is_done = place.layer == layer and place.column < column
+        if grid.has(place) {
+          is_strip_of(strip_at(strips, place), grid.volume(place), cell[..index + Int(is_done)])
+        }
+      }
+
+      strips.get_or_insert((layer, column), []).push(run)
+    }
   }
 
   strips
@@ -91,8 +220,17 @@ fn is_close(way: Closeness, volume: Volume, image: Image, run: Run) -> Bool {
 }
 
 fn rejection(volume: Volume, first_slice: Int, strip: [Run], cell: [Run]) -> Rejection {
+  proved require is_strip_of(strip, volume, cell), any run in cell { volume.forbids(run) }
+  proved require any run in cell { run.slice == first_slice }
+  proved require every run in cell { run.slice >= first_slice }
+  claim result.is_true_of(volume, cell)
+
   if first_slice < volume.slices.first { return :appears_earlier(first_slice) }
-  for part in LinePart.all {
+  for index, part in LinePart.all {
+    invariant every tried in LinePart.all[..index] {
+      every run in strip { contact(tried, volume, run) is none }
+    }
+
     for run in strip {
       if contact(part, volume, run) is some(x) {
         return :touches(part, Pixel { x, y: run.y, slice: run.slice })
@@ -106,6 +244,12 @@ fn rejection(volume: Volume, first_slice: Int, strip: [Run], cell: [Run]) -> Rej
 
 // Returns the x at which the run first touches this part of the line.
 fn contact(part: LinePart, volume: Volume, run: Run) -> Int? {
+  claim if result is some(x) {
+    run.left <= x <= run.right and part.passes_through(volume, x, run.y)
+  }
+
+  claim if part.passes_through(volume, run.left, run.y) { result is not none }
+
   left = volume.xs.first - 1
   right = volume.xs.last
   bottom = volume.ys.last + 1
