@@ -48,6 +48,14 @@ pub fn Census.new(take specimen: Specimen, layout: Layout) -> Census {
     }
   }
 
+  // Every doubt about outlines that overlap within two slices is listed.
+  claim if succeeds {
+    any found: List<links.Overlap> {
+      links.lists_overlaps(found, result.specimen.outlines, 2)
+        and review.lists_doubts(result.ambiguities, found, result.specimen.outlines, result.cells)
+    }
+  }
+
   grid = layout.grid(specimen.image)
   overlaps = links.overlaps(specimen.outlines, review.reach)
   cells = links.cells(specimen.outlines, overlaps)
