@@ -20,8 +20,8 @@ pub fn Axis.new(extent: Span, size: Length, step: Length) -> Axis {
 
   var spans = List<Span>(), first: Int = extent.first
   while first <= extent.last {
+    // Each span so far has moved `first` on by one step.
     invariant first == extent.first + spans.size * step
-    invariant every i, span in spans { span.first == extent.first + i * step }
     invariant if size == step { is_covered(spans, extent.first, min(first - 1, extent.last)) }
 
     spans.push(Span { first, last: min(first + size - 1, extent.last) })

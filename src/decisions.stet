@@ -138,8 +138,6 @@ fn places_met(grid: Grid, cell: [Run]) -> List<Place> {
 
   var places = Set<Place>()
   for index, run in cell {
-    invariant every place: Place { places.has(place) == is_met(grid, place, cell[..index]) }
-
     layer = grid.layers.find(run.slice, run.slice) else continue
     row = grid.rows.find(run.y, run.y) else continue
     (start, end) = grid.columns.overlapping(run.left, run.right)

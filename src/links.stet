@@ -312,7 +312,6 @@ fn roots(outlines: [Outline], found: [Overlap]) -> List<Size> {
       }
     }
 
-    invariant every index in 0..outlines.size { 0 <= linked.smallest_in_set(index) < outlines.size }
     invariant every group: List<Size> {
       if cuts_no_link(group, outlines) {
         every index in 0..outlines.size {

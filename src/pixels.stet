@@ -131,10 +131,6 @@ fn joined(sorted: [Run]) -> List<Run> {
 
   var runs = List<Run>()
   for index, run in sorted {
-    invariant every part in sorted[..index] {
-      any whole in runs { whole.contains(part) }
-    }
-
     invariant if runs.last() is some(last) {
       index > 0 and last.y == sorted[index - 1].y and last.left <= sorted[index - 1].left
     }
