@@ -2,6 +2,7 @@
 import graph
 import ./pixels { Coordinate, Run }
 import ./specimen { Outline, is_sorted_by_slice }
+import ./sweep { share_a_pixel }
 
 // Outlines are given by their indexes, and `upper` is the smaller.
 pub data Overlap { upper: Size, lower: Size, slices_apart: Int, shared_pixels: Int }
@@ -9,20 +10,8 @@ pub data Overlap { upper: Size, lower: Size, slices_apart: Int, shared_pixels: I
 // A cell's outlines are in the specimen's order, so the first is where it first appears.
 pub data Cell { outlines: List<Size>, runs: List<Run> }
 
-type OwnedRun { y: Coordinate, left: Coordinate, right: Coordinate, outline: Size }
-  claim @left <= @right
-
-// Whether the outlines have a pixel at the same x and y.
-pub spec fn share_a_pixel(a: Outline, b: Outline) -> Bool {
-  any run in a.runs {
-    any other in b.runs {
-      run.y == other.y and run.left <= other.right and other.left <= run.right
-    }
-  }
-}
-
-// Whether `found` has the pairs that share a pixel and are at most `reach` slices apart, and no
-// others. It doesn't say how many pixels they share.
+// Whether `found` has just the pairs that share a pixel and are at most `reach` slices apart. It
+// doesn't say how many pixels they share, or that an outline isn't paired with itself.
 pub spec fn lists_overlaps(found: [Overlap], outlines: [Outline], reach: Int) -> Bool {
   (every overlap in found { overlap.is_real(outlines, reach) })
     and has_overlaps_before(found, outlines, reach, outlines.size)
@@ -71,7 +60,7 @@ pub fn overlaps(outlines: [Outline], reach: Coordinate) -> List<Overlap> {
     slice = outlines[start].slice
     next = outlines.partition_point(outline => outline.slice <= slice)
     end = outlines.partition_point(outline => outline.slice <= slice + reach)
-    shared = shared_among(outlines, start, next, end)
+    shared = sweep.shared_among(outlines, start, next, end)
     for (upper, lower), shared_pixels in shared {
       invariant every overlap in found { overlap.is_real(outlines, reach) }
       invariant has_overlaps_before(found, outlines, reach, start)
@@ -93,125 +82,6 @@ pub fn overlaps(outlines: [Outline], reach: Coordinate) -> List<Overlap> {
   }
 
   found.sorted_by(overlap => (overlap.upper, overlap.lower))
-}
-
-// Counts the pixels that each outline in `start..next` shares with each later one before `end`.
-fn shared_among(outlines: [Outline], start: Size, next: Size, end: Size) -> Map<(Size, Size), Int> {
-  proved require end <= outlines.size
-  claim every pair, _ in result {
-    start <= pair.0 < next
-      and pair.0 <= pair.1 < end
-      and share_a_pixel(outlines[pair.0], outlines[pair.1])
-  }
-
-  claim every lower in start..end {
-    every upper in start..min(lower, next) {
-      if share_a_pixel(outlines[upper], outlines[lower]) { result.has((upper, lower)) }
-    }
-  }
-
-  shared_by_pair(sorted_runs(outlines, start, end), next)
-}
-
-spec fn OwnedRun.is_copy_of(self, run: Run) -> Bool {
-  @y == run.y and @left == run.left and @right == run.right
-}
-
-spec fn OwnedRun.meets(self, other: OwnedRun) -> Bool {
-  @y == other.y and @left <= other.right and other.left <= @right
-}
-
-spec fn is_in_reading_order(runs: [OwnedRun]) -> Bool {
-  every j in 0..runs.size {
-    every i in 0..j {
-      runs[i].y < runs[j].y or (runs[i].y == runs[j].y and runs[i].left <= runs[j].left)
-    }
-  }
-}
-
-fn owners(a: OwnedRun, b: OwnedRun) -> (Size, Size) {
-  (min(a.outline, b.outline), max(a.outline, b.outline))
-}
-
-fn sorted_runs(outlines: [Outline], start: Size, end: Size) -> List<OwnedRun> {
-  proved require end <= outlines.size
-  claim is_in_reading_order(result)
-  claim every owned in result {
-    start <= owned.outline < end
-      and any run in outlines[owned.outline].runs { owned.is_copy_of(run) }
-  }
-
-  claim every i in start..end {
-    every run in outlines[i].runs {
-      any owned in result { owned.outline == i and owned.is_copy_of(run) }
-    }
-  }
-
-  var runs = List<OwnedRun>()
-  for outline in start..end {
-    invariant every owned in runs {
-      start <= owned.outline < end
-        and any run in outlines[owned.outline].runs { owned.is_copy_of(run) }
-    }
-
-    invariant every i in start..outline {
-      every run in outlines[i].runs {
-        any owned in runs { owned.outline == i and owned.is_copy_of(run) }
-      }
-    }
-
-    for run in outlines[outline].runs {
-      runs.push(OwnedRun { y: run.y, left: run.left, right: run.right, outline })
-    }
-  }
-
-  runs.sort_by_int(run => run.y * (pixels.max_coordinate + 1) + run.left)
-  runs
-}
-
-spec fn is_meeting(runs: [OwnedRun], pair: (Size, Size)) -> Bool {
-  any a in runs {
-    any b in runs { a.outline == pair.0 and b.outline == pair.1 and a.meets(b) }
-  }
-}
-
-spec fn is_noted(shared: Map<(Size, Size), Int>, a: OwnedRun, b: OwnedRun, next: Size) -> Bool {
-  if a.meets(b) and owners(a, b).0 < next { shared.has(owners(a, b)) }
-}
-
-// Sweeps along each row. It leaves out the pairs whose upper outline is `next` or later, which are
-// found with their own slice.
-fn shared_by_pair(runs: [OwnedRun], next: Size) -> Map<(Size, Size), Int> {
-  proved require is_in_reading_order(runs)
-  claim every pair, _ in result { pair.0 < next and is_meeting(runs, pair) }
-  claim every j in 0..runs.size {
-    every i in 0..j { is_noted(result, runs[i], runs[j], next) }
-  }
-
-  var shared = Map<(Size, Size), Int>()
-  for index, run in runs {
-    invariant every pair, _ in shared { pair.0 < next and is_meeting(runs, pair) }
-    invariant every j in 0..runs.size {
-      every i in 0..min(j, index) { is_noted(shared, runs[i], runs[j], next) }
-    }
-
-    for offset, other in runs[index + 1..] {
-      invariant every pair, _ in shared { pair.0 < next and is_meeting(runs, pair) }
-      invariant every j in 0..runs.size {
-        every i in 0..min(j, index) { is_noted(shared, runs[i], runs[j], next) }
-      }
-
-      invariant every j in index + 1..index + 1 + offset { is_noted(shared, run, runs[j], next) }
-
-      if other.y != run.y or other.left > run.right { break }
-      pair = owners(run, other)
-      if pair.0 < next {
-        shared.get_or_insert(pair, 0) += min(run.right, other.right) - other.left + 1
-      }
-    }
-  }
-
-  shared
 }
 
 pub fn Overlap.is_link(self) -> Bool { @slices_apart == 1 }
@@ -275,6 +145,7 @@ pub fn cells(outlines: [Outline], found: [Overlap]) -> List<Cell> {
   grouped(outlines, roots(outlines, found))
 }
 
+// Whether `found` has every link, and calls nothing else one.
 pub spec fn lists_links(found: [Overlap], outlines: [Outline]) -> Bool {
   (every overlap in found {
     overlap.upper < outlines.size
