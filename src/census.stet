@@ -50,10 +50,8 @@ pub fn Census.new(take specimen: Specimen, layout: Layout) -> Census {
 
   // Every doubt about outlines that overlap within two slices is listed.
   claim if succeeds {
-    any found: List<links.Overlap> {
-      links.lists_overlaps(found, result.specimen.outlines, 2)
-        and review.lists_doubts(result.ambiguities, found, result.specimen.outlines, result.cells)
-    }
+    outlines = result.specimen.outlines
+    review.lists_doubts(result.ambiguities, links.overlaps(outlines, 2), outlines, result.cells)
   }
 
   grid = layout.grid(specimen.image)
