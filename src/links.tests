@@ -1,3 +1,4 @@
+import ./crowds { Crowd }
 import ./sketches { Sketch, model_labels, outlines_of, rectangle, shared_pixels }
 
 fn groups(outlines: [Outline]) -> List<List<Size>> {
@@ -21,13 +22,27 @@ test "two lobes that join further down are one cell" {
 }
 
 test "overlaps match a comparison of every pair" (sketches: List<Sketch>) {
-  outlines = outlines_of(sketches)
+  check_overlaps(outlines_of(sketches))
+}
+
+test "each outline is in the one cell that the model gives it" (sketches: List<Sketch>) {
+  check_cells(outlines_of(sketches))
+}
+
+test "a crowd's overlaps and cells match the models too" (seed: Int) {
+  outlines = Crowd(seed).outlines()
+  check_overlaps(outlines)
+  check_cells(outlines)
+}
+
+fn check_overlaps(outlines: [Outline]) {
   var expected = List<Overlap>()
   for upper in 0..outlines.size {
     for lower in upper + 1..outlines.size {
       slices_apart = outlines[lower].slice - outlines[upper].slice
+      if slices_apart > 2 { continue }
       shared = shared_pixels(outlines[upper], outlines[lower])
-      if slices_apart <= 2 and shared > 0 {
+      if shared > 0 {
         expected.push(Overlap { upper, lower, slices_apart, shared_pixels: shared })
       }
     }
@@ -36,11 +51,11 @@ test "overlaps match a comparison of every pair" (sketches: List<Sketch>) {
   expect overlaps(outlines, 2) == expected
 }
 
-test "each outline is in the one cell that the model gives it" (sketches: List<Sketch>) {
-  outlines = outlines_of(sketches)
+fn check_cells(outlines: [Outline]) {
   labels = model_labels(outlines)
   found = cells(outlines, overlaps(outlines, 2))
   expect found.sum(cell => cell.outlines.size) == outlines.size
+  expect found.map(cell => cell.outlines[0]).is_sorted()
   for cell in found {
     expect cell.outlines.all(index => labels[index] == cell.outlines[0])
     expect cell.outlines.size == labels.count(label => label == cell.outlines[0])

@@ -1,0 +1,71 @@
+// Larger generated specimens, of about 70 outlines. Their cells drift from slice to slice, and now
+// and then miss a slice, are traced twice or run into each other. No two of the image's sizes are
+// alike, so that mixing them up shows.
+import random
+import ./frame { Span }
+import ./layout { Layout, Spacing }
+import ./pixels { Point }
+import ./specimen { Image, Outline }
+
+pub const image = Image { width: 48, height: 36, slices: 9, pixel_um: 2.0, slice_um: 3.0 }
+
+data Tracing { id: Text, slice: Int, points: List<Point> }
+
+// The tracings are sorted by slice and then by id.
+pub type Crowd { tracings: List<Tracing>, pub readonly layout: Layout }
+
+pub fn Crowd.new(seed: Int) -> Crowd {
+  var rng = random.new(seed), tracings = List<Tracing>()
+  for _ in 0..30 {
+    var x = rng.below(image.width), y = rng.below(image.height)
+    first = rng.between(1, image.slices)
+    for slice in first..=min(first + rng.below(4), image.slices) {
+      times_traced = if rng.chance(0.15) { 0 } else if rng.chance(0.15) { 2 } else { 1 }
+      for _ in 0..times_traced {
+        id = "o{tracings.size.zero_pad(3)}"
+        tracings.push(Tracing { id, slice, points: scribble(edit rng, x, y) })
+      }
+
+      x += rng.between(-1, 1)
+      y += rng.between(-1, 1)
+    }
+  }
+
+  layout = Layout {
+    across: spacing(edit rng, 0, image.width - 1),
+    down: spacing(edit rng, 0, image.height - 1),
+    depth: Spacing { range: range(edit rng, 1, image.slices), size: rng.between(1, 5) },
+  }
+
+  Crowd { tracings: tracings.sorted_by(tracing => tracing.slice), layout }
+}
+
+fn scribble(edit rng: random.Rng, x: Int, y: Int) -> List<Point> {
+  var points = List<Point>()
+  for _ in 0..rng.between(1, 8) {
+    near_x = (x + rng.between(-4, 4)).clamp(0, image.width - 1)
+    near_y = (y + rng.between(-4, 4)).clamp(0, image.height - 1)
+    points.push((near_x, near_y))
+  }
+
+  points
+}
+
+fn spacing(edit rng: random.Rng, first: Int, last: Int) -> Spacing {
+  size = rng.between(3, 20)
+  gap = if rng.chance(0.5) { 0 } else { rng.between(1, 4) }
+  Spacing { range: range(edit rng, first, last), size, step: size + gap }
+}
+
+fn range(edit rng: random.Rng, first: Int, last: Int) -> Span? {
+  if rng.chance(0.5) { return none }
+  Span { first: first + rng.below(4), last: last - rng.below(4) }
+}
+
+pub fn Crowd.outlines(self) -> List<Outline> {
+  @tracings.map(tracing => Outline {
+    id: tracing.id,
+    slice: tracing.slice,
+    runs: pixels.fill(tracing.slice, tracing.points),
+  })
+}
