@@ -1,5 +1,8 @@
+import ./axis { Length }
+import ./crowds { Crowd }
+import ./doubt_model { doubtful_pairs }
 import ./pixels { Coordinate }
-import ./sketches { Sketch, Slice, outlines_of, rectangle, shared_pixels }
+import ./sketches { Sketch, outlines_of, rectangle, shared_pixels }
 
 fn find(outlines: [Outline]) -> List<Ambiguity> {
   overlaps = links.overlaps(outlines, reach)
@@ -15,7 +18,7 @@ fn listed(outlines: [Outline]) -> Text {
     .join(", ")
 }
 
-fn bar(id: Str, slice: Slice, left: Coordinate, right: Coordinate) -> Outline {
+fn bar(id: Str, slice: Length, left: Coordinate, right: Coordinate) -> Outline {
   rectangle(id, slice, (left, 0), (right, 0))
 }
 
@@ -44,6 +47,37 @@ test "a missing slice is listed where one cell ends and another begins" {
 test "a second tracing is listed, but a shared border isn't" {
   expect listed([bar("a", 1, 0, 3), bar("b", 1, 2, 5)]) == "ab duplicate"
   expect listed([bar("a", 1, 0, 3), bar("b", 1, 3, 6)]) == ""
+}
+
+test "outlines that are already one cell get no warning of a missing slice or a second tracing" {
+  expect listed([bar("a", 1, 0, 3), bar("b", 1, 0, 3), bar("c", 2, 0, 3)]) == "ac merge, bc merge"
+
+  // b ends and e begins two slices below it, but the others join them around the side.
+  top = [bar("a", 1, 0, 9), bar("b", 2, 0, 3), bar("c", 2, 6, 9), bar("d", 3, 6, 9)]
+  bottom = [bar("e", 4, 0, 3), bar("f", 4, 6, 9), bar("g", 5, 0, 9)]
+  expect listed(top + bottom[..]) == "ab split, ac split, eg merge, fg merge"
+  expect listed(top + bottom[..2]) == "ab split, ac split, be gap"
+}
+
+fn check_doubts(outlines: [Outline]) {
+  expect find(outlines)
+      .map(found => (Int(found.overlap.upper), Int(found.overlap.lower), found.doubts))
+    == doubtful_pairs(outlines)
+}
+
+test "every pair has just the doubts that the model gives it" (sketches: List<Sketch>) {
+  check_doubts(outlines_of(sketches))
+}
+
+test "a crowd's doubts match the model too" (seed: Int) { check_doubts(Crowd(seed).outlines()) }
+
+test "crowds raise every doubt" {
+  var raised = Set<Doubt>()
+  for seed in 0..5 {
+    raised.extend(find(Crowd(seed).outlines()).flat_map(found => found.doubts))
+  }
+
+  expect raised == Set.of(Doubt.all)
 }
 
 test "a link goes unlisted exactly when it's one to one, and shares half" (sketches: List<Sketch>) {

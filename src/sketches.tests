@@ -1,4 +1,5 @@
 // Small generated specimens, and slow, plain answers about their pixels.
+import ./axis { Length }
 import ./pixels { Point, Run }
 import ./specimen { Image, Outline }
 
@@ -29,7 +30,7 @@ pub fn outlines_of(sketches: [Sketch]) -> List<Outline> {
   outlines
 }
 
-pub fn rectangle(id: Str, slice: Slice, from: Point, to: Point) -> Outline {
+pub fn rectangle(id: Str, slice: Length, from: Point, to: Point) -> Outline {
   Outline { id, slice, runs: pixels.fill(slice, [from, (to.0, from.1), to, (from.0, to.1)]) }
 }
 
