@@ -1,6 +1,6 @@
 // Larger generated specimens, of about 70 outlines. Their cells drift from slice to slice, and now
-// and then miss a slice, are traced twice or run into each other. No two of the image's sizes are
-// alike, so that mixing them up shows.
+// and then begin as two tips, miss a slice, are traced twice or run into each other. No two of the
+// image's sizes are alike, so that mixing them up shows.
 import random
 import ./frame { Span }
 import ./layout { Layout, Spacing }
@@ -16,20 +16,7 @@ pub type Crowd { tracings: List<Tracing>, pub readonly layout: Layout }
 
 pub fn Crowd.new(seed: Int) -> Crowd {
   var rng = random.new(seed), tracings = List<Tracing>()
-  for _ in 0..30 {
-    var x = rng.below(image.width), y = rng.below(image.height)
-    first = rng.between(1, image.slices)
-    for slice in first..=min(first + rng.below(4), image.slices) {
-      times_traced = if rng.chance(0.15) { 0 } else if rng.chance(0.15) { 2 } else { 1 }
-      for _ in 0..times_traced {
-        id = "o{tracings.size.zero_pad(3)}"
-        tracings.push(Tracing { id, slice, points: scribble(edit rng, x, y) })
-      }
-
-      x += rng.between(-1, 1)
-      y += rng.between(-1, 1)
-    }
-  }
+  for _ in 0..25 { trace_cell(edit tracings, edit rng) }
 
   layout = Layout {
     across: spacing(edit rng, 0, image.width - 1),
@@ -38,6 +25,28 @@ pub fn Crowd.new(seed: Int) -> Crowd {
   }
 
   Crowd { tracings: tracings.sorted_by(tracing => tracing.slice), layout }
+}
+
+fn trace_cell(edit tracings: List<Tracing>, edit rng: random.Rng) {
+  var x = rng.below(image.width), y = rng.below(image.height)
+  first = rng.between(1, image.slices)
+  for slice in first..=min(first + rng.below(4), image.slices) {
+    times_traced = if rng.chance(0.15) { 0 } else if rng.chance(0.15) { 2 } else { 1 }
+    for _ in 0..times_traced {
+      points = scribble(edit rng, x, y)
+      add(edit tracings, slice, points)
+      if slice == first and first > 1 and rng.chance(0.4) {
+        for tip in rng.sample(points, 2) { add(edit tracings, slice - 1, [tip]) }
+      }
+    }
+
+    x += rng.between(-1, 1)
+    y += rng.between(-1, 1)
+  }
+}
+
+fn add(edit tracings: List<Tracing>, slice: Int, points: [Point]) {
+  tracings.push(Tracing { id: "o{tracings.size.zero_pad(3)}", slice, points })
 }
 
 fn scribble(edit rng: random.Rng, x: Int, y: Int) -> List<Point> {

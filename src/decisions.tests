@@ -1,8 +1,11 @@
+import ./crowds { Crowd }
+import ./decision_model { is_inside, is_on_line, pixels_of }
 import ./frame { Span }
 import ./layout { Layout, Spacing }
 import ./links
 import ./pixels { fill }
 import ./sketches { Sketch, image, outlines_of }
+import ./specimen { Outline }
 
 // The reasons that are given by one frame, from (4, 4) to (7, 7), in slices 2 and 3.
 fn reasons(cell: [Run]) -> Text {
@@ -45,29 +48,6 @@ test "a cell is rejected if it began higher up, or if a separate lobe is across 
 type Side = Int where 1 <= it <= 6
 type Gap = Int where 0 <= it <= 2
 
-fn pixels_of(cell: [Run]) -> List<Pixel> {
-  var all = List<Pixel>()
-  for run in cell {
-    for x in run.left..=run.right { all.push(Pixel { x, y: run.y, slice: run.slice }) }
-  }
-
-  all
-}
-
-fn has(span: Span, at: Int) -> Bool { span.first <= at <= span.last }
-
-fn is_inside(volume: Volume, pixel: Pixel) -> Bool {
-  has(volume.xs, pixel.x) and has(volume.ys, pixel.y) and has(volume.slices, pixel.slice)
-}
-
-fn is_on_line(volume: Volume, pixel: Pixel) -> Bool {
-  below = volume.ys.last + 1
-  has(volume.slices, pixel.slice)
-    and ((pixel.x == volume.xs.first - 1 and pixel.y <= below)
-      or (pixel.y == below and has(volume.xs, pixel.x))
-      or (pixel.x == volume.xs.last and pixel.y >= below))
-}
-
 fn check_verdict(volume: Volume, cell: [Pixel], verdict: Verdict?) {
   match verdict {
     none => expect cell.all(p => is_inside(volume, p)) or not cell.any(p => is_inside(volume, p))
@@ -83,7 +63,7 @@ fn check_verdict(volume: Volume, cell: [Pixel], verdict: Verdict?) {
   }
 }
 
-test "every cell that straddles a volume has a reason there, and the reason is true" (
+test "every volume gives just the decision and the reason that the model does" (
   sketches: List<Sketch>,
   width: Side,
   height: Side,
@@ -96,9 +76,36 @@ test "every cell that straddles a volume has a reason there, and the reason is t
     depth: Spacing { size: depth },
   }.grid(image)
 
-  outlines = outlines_of(sketches)
+  check_decisions(grid, image, outlines_of(sketches))
+}
+
+test "a crowd's decisions match the model too" (seed: Int) {
+  crowd = Crowd(seed)
+  check_decisions(crowd.layout.grid(crowds.image), crowds.image, crowd.outlines())
+}
+
+test "crowds give every kind of reason" {
+  var given = ""
+  for seed in 0..40 {
+    crowd = Crowd(seed)
+    grid = crowd.layout.grid(crowds.image)
+    outlines = crowd.outlines()
+    for cell in links.cells(outlines, links.overlaps(outlines, 1)) {
+      for decision in borderline(grid, crowds.image, cell.runs) {
+        given.add(decision.verdict.reason())
+      }
+    }
+  }
+
+  expect Closeness.all.all(way => given.contains(way.text))
+  expect LinePart.all.all(part => given.contains(part.text))
+  expect given.contains("above these slices") and given.contains("has a lobe")
+}
+
+fn check_decisions(grid: Grid, bounds: Image, outlines: [Outline]) {
   for cell in links.cells(outlines, links.overlaps(outlines, 1)) {
-    found = borderline(grid, image, cell.runs)
+    found = borderline(grid, bounds, cell.runs)
+    var expected = List<(Place, Text, Text)>()
     all = pixels_of(cell.runs)
     for layer in 0..grid.layers.spans.size {
       for row in 0..grid.rows.spans.size {
@@ -106,8 +113,15 @@ test "every cell that straddles a volume has a reason there, and the reason is t
           place = Place { layer, row, column }
           verdict = found.first_where(decision => decision.place == place)?.verdict
           check_verdict(grid.volume(place), all, verdict)
+          (outcome, reason) = decision_model.decision(grid.volume(place), bounds, all) else continue
+          expected.push((place, outcome, reason))
         }
       }
     }
+
+    expect expected == found.map(decision => {
+      outcome: Text = if decision.verdict is :counted(_) { "counted" } else { "rejected" }
+      (decision.place, outcome, decision.verdict.reason())
+    })
   }
 }
