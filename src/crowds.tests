@@ -1,8 +1,10 @@
 // Larger generated specimens, of about 70 outlines. Their cells drift from slice to slice, and now
 // and then begin as two tips, miss a slice, are traced twice or run into each other. No two of the
 // image's sizes are alike, so that mixing them up shows.
+import json { Json }
 import random
-import ./frame { Span }
+import ./axis { Length }
+import ./frame { Span, Volume }
 import ./layout { Layout, Spacing }
 import ./pixels { Point }
 import ./specimen { Image, Outline }
@@ -10,6 +12,7 @@ import ./specimen { Image, Outline }
 pub const image = Image { width: 48, height: 36, slices: 9, pixel_um: 2.0, slice_um: 3.0 }
 
 data Tracing { id: Text, slice: Int, points: List<Point> }
+data File is Json { image: Image, outlines: List<Tracing> }
 
 // The tracings are sorted by slice and then by id.
 pub type Crowd { tracings: List<Tracing>, pub readonly layout: Layout }
@@ -77,4 +80,53 @@ pub fn Crowd.outlines(self) -> List<Outline> {
     slice: tracing.slice,
     runs: pixels.fill(tracing.slice, tracing.points),
   })
+}
+
+// The crowd as an input file, with its outlines out of order.
+pub fn Crowd.file(self) -> Text {
+  var outlines = copy @tracings, rng = random.new(0)
+  rng.shuffle(edit outlines)
+  json.encode(File { image, outlines })
+}
+
+// The options that ask for the crowd's layout.
+pub fn Crowd.options(self) -> Text {
+  Layout { across, down, depth } = @layout
+  var options = "--frame {given(across.size)}x{given(down.size)} --depth {given(depth.size)}"
+  options.add(" --step {given(across.step)}x{given(down.step)}")
+  for (name, asked) in [("x", across), ("y", down), ("slices", depth)] {
+    if asked.range is some(span) { options.add(" --{name} {span.first}-{span.last}") }
+  }
+
+  options
+}
+
+fn given(length: Length?) -> Length { length else panic("a crowd's layout gives this length") }
+
+// Each volume that the layout asks for, with its name, worked out without a grid.
+pub fn Crowd.volumes(self) -> List<(Text, Volume)> {
+  var volumes = List<(Text, Volume)>()
+  for d, slices in spans(@layout.depth, Span { first: 1, last: image.slices }) {
+    for r, ys in spans(@layout.down, Span { first: 0, last: image.height - 1 }) {
+      for c, xs in spans(@layout.across, Span { first: 0, last: image.width - 1 }) {
+        volumes.push(("d{d + 1}r{r + 1}c{c + 1}", Volume { xs, ys, slices }))
+      }
+    }
+  }
+
+  volumes
+}
+
+fn spans(asked: Spacing, whole: Span) -> List<Span> {
+  extent = asked.range else whole
+  size = given(asked.size)
+  var found = List<Span>()
+  for at in extent.first..=extent.last {
+    offset = (at - extent.first) % (asked.step else size)
+    if offset == size - 1 or (offset < size and at == extent.last) {
+      found.push(Span { first: at - offset, last: at })
+    }
+  }
+
+  found
 }

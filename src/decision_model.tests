@@ -85,6 +85,10 @@ fn remarks(volume: Volume, image: Image, cell: [Pixel]) -> List<Text> {
   found
 }
 
+pub fn is_counted(volume: Volume, cell: [Pixel]) -> Bool {
+  cell.any(pixel => is_inside(volume, pixel)) and objection(volume, cell) is none
+}
+
 // Returns "counted" or "rejected" and the reason, or none if the volume has nothing to say.
 pub fn decision(volume: Volume, image: Image, cell: [Pixel]) -> (Text, Text)? {
   if not cell.any(pixel => is_inside(volume, pixel)) { return none }

@@ -1,5 +1,7 @@
 // These tests run the real main on a simulated machine.
 import server/scenarios { CommandResult, run_command, start_command }
+import ./crowds { Crowd }
+import ./report_model
 import ./sketches { Sketch, model_labels, outlines_of }
 
 const tissue: [u8] = embed "../examples/tissue.json"
@@ -93,6 +95,16 @@ test "any tiling prints counts that add up to the model's cells, in any order of
     expect volumes.size == 12.ceil_div(width) * 12.ceil_div(height) * 4.ceil_div(depth)
     expect volumes.sum(line => line.words().get(4)?.to_int() else panic("a volume has a count"))
       == Set.of(model_labels(outlines_of(sketches))).size
+  })
+}
+
+test "a crowd's whole report matches the models, under any options" (seed: Int) with scenarios {
+  crowd = Crowd(seed)
+  with_tool(() => {
+    ran = run_command("- {crowd.options()}", input: crowd.file())
+    expect ran.exit_code == 0 and ran.stderr == ""
+    expect ran.stdout.lines().map(line => line.words().list().join(" "))
+      == report_model.lines(crowd)
   })
 }
 
