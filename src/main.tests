@@ -68,6 +68,25 @@ test "each cell is listed with its outlines, and the volume that counts it" with
   })
 }
 
+test "a range can be a single number" with scenarios {
+  with_tool(() => {
+    expect output_of("--slices 2").starts_with("7 outlines, 4 cells, 3 counted")
+    expect output_of("--slices 2") == output_of("--slices 2-2")
+  })
+}
+
+test "a cell in the far corner of the largest image is linked, and counted once" with scenarios {
+  input = `{"image": {"width": 100000000, "height": 100000000, "slices": 100000000,`
+    + `"pixel_um": 1000000, "slice_um": 1000000}, "outlines": [`
+    + `{"id": "a", "slice": 99999999, "points": [[99999998, 99999999], [99999999, 99999999]]},`
+    + `{"id": "b", "slice": 100000000, "points": [[99999999, 99999999]]}]}`
+  with_tool(() => {
+    report = run_command("- --frame 99999999x100000000 --depth 99999999", input: input).stdout
+    expect report.starts_with("2 outlines, 1 cell, 1 counted, 0 links to review")
+    expect report.contains("a@99999999  d1r1c1      a@99999999 b@100000000\n")
+  })
+}
+
 type Side = Int where 1 <= it <= 13
 
 fn file_of(outlines: [Text]) -> Text {
