@@ -62,18 +62,39 @@ outlines of 24 points took about 10 seconds and 1.7 GB.
 
 ## What's proved, and what's tested
 
-Proved, for a cell that's any set of pixels:
-- At most one volume of a grid counts it, and exactly one if all its pixels lie in the grid's volumes.
-- With no range and no longer step, frames of any size cover the whole image and every slice.
-- A volume never counts a cell that touches its forbidden line in one of its slices, or whose first
-  slice is outside it. It always counts one that has a pixel inside, and none further left, further
-  down or in an earlier slice.
-- Each volume's total is the number of cells that this rule gives it.
+The proofs begin with the points that were read from the JSON and the options that were read from the
+command line. They end with the cells, totals, decisions and doubts that the report is printed from.
+They cover runs that finish, and don't rule out a panic or running out of memory. The main claims
+are on `Census.new`, in src/census.stet, and `borderline`, in src/decisions.stet.
 
-Only tested:
-- Which pixels an outline covers, which outlines make a cell, the reasons, and which links are
-  ambiguous. These are compared with plain models on generated specimens, except for the missing-slice
-  and traced-twice warnings and the wording of reasons, which have examples.
-- Reading the file and the options, volumes and densities, and printing the report.
+Proved, for any outlines and any options:
+- **Outlines.** They're accepted just when they lie inside the image and no slice has an id twice.
+  None is lost or added. Each covers its own points, and has pixels only in its slice of the image.
+- **Cells.** Each outline is in exactly one cell, and a cell's pixels are those of its outlines. Two
+  outlines are in the same cell just when a chain of overlaps between adjacent slices joins them.
+- **Frames.** One starts at every step of the range, with the size asked for, or cut short at the
+  range's end. A layout is refused just when a range leaves the image or a step is less than a frame.
+- **Counts.** No cell is counted twice. With no range and no longer step, every cell is counted
+  exactly once. Each volume's total is the number of cells that it counts.
+- **The counting rule.** A volume never counts a cell that touches its forbidden line in one of its
+  slices, or whose first slice is outside it. It always counts one that has a pixel inside, and none
+  further left, further down or in an earlier slice.
+- **Decisions.** A volume gives one for each cell that has a pixel inside it, unless it counts the
+  cell with no remark, and the verdict agrees with the count. A rejection's reason is true: the slice
+  is the cell's first, or the pixel is the cell's and is on the named part of the line, or beyond it.
+- **Ambiguous links.** Every branch and suspected missing slice is listed. So is every slight link and
+  suspected second tracing, given the numbers of pixels that were found. Each listed pair has just the
+  doubts that apply to it.
 
-That points lie inside the image is checked when the file is read.
+Only tested, against plain models:
+- Exactly which pixels an outline covers, between and inside its points.
+- How many pixels an outline has, and how many two of them share.
+- When each remark on a counted cell applies, and which reason is given if several are true.
+- That the options reach the right directions, and the printed report: its rows, their order, the
+  wording of reasons, volumes and densities. All but its spacing is compared, on generated specimens
+  of about 70 outlines under generated options.
+
+Only tested, without a model:
+- Refusing malformed JSON or options, the messages and the exit codes.
+- That the order of outlines in the file changes nothing, on specimens of up to eight outlines.
+- Stacks of up to 100,000 outlines, through the built program.
