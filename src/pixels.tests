@@ -1,3 +1,5 @@
+import tasks
+
 type Small = Int where 0 <= it <= 11
 
 fn picture(points: [Point]) -> Text {
@@ -29,6 +31,15 @@ test "going around twice leaves no hole" {
 test "an outline can lie at the largest coordinates" {
   far = max_coordinate
   expect area(fill(1, [(far - 2, far - 2), (far, far - 2), (far, far), (far - 2, far)])) == 9
+}
+
+fn fill_within(memory: Int, points: [Point]) -> List<Run> {
+  tasks.isolated(limits: tasks.Limits { memory }, () => fill(1, points))
+}
+
+test "a line across the widest image takes no more memory than a short one" {
+  expect fill_within(1 << 20, [(0, 0), (max_coordinate, 0)])
+    == [Run { slice: 1, y: 0, left: 0, right: max_coordinate }]
 }
 
 // Decides about one pixel by cross products, with no rows and no rounding.
