@@ -42,6 +42,25 @@ test "a line across the widest image takes no more memory than a short one" {
     == [Run { slice: 1, y: 0, left: 0, right: max_coordinate }]
 }
 
+type Laps = Int where 1 <= it <= 40
+type Widening = Int where 1 <= it <= max_coordinate / 11
+type Heightening = Int where 1 <= it <= 30
+
+test "memory goes by an outline's points and runs, however long its line is" (
+  corners: List<(Small, Small)>,
+  laps: Laps,
+  wider: Widening,
+  taller: Heightening,
+) {
+  var lap = List<Point>(), points = List<Point>()
+  for (x, y) in corners.first_items(6) { lap.push((x * wider, y * taller)) }
+  for _ in 0..laps { points.extend(lap) }
+
+  // A row of n edges has at most n runs, and going around again adds none.
+  most_runs = lap.size * (11 * taller + 1)
+  expect fill_within((1 << 17) + 256 * (points.size + most_runs), points) == fill(1, lap)
+}
+
 // Decides about one pixel by cross products, with no rows and no rounding.
 fn model_covers(points: [Point], x: Int, y: Int) -> Bool {
   var winding = 0
