@@ -1,3 +1,4 @@
+import random
 import tasks
 
 type Small = Int where 0 <= it <= 11
@@ -93,6 +94,18 @@ test "each pixel is covered once if the model covers it, and otherwise never" (
     for x in 0..13 {
       expect runs.count(run => run.y == y and run.left <= x <= run.right)
         == Int(model_covers(points, x, y))
+    }
+  }
+}
+
+test "long edges match the model at the ends of their runs" (seed: Int) {
+  var rng = random.new(seed), points = List<Point>()
+  (width, height) = (10.pow(rng.between(1, 8)), rng.between(1, 300))
+  for _ in 0..rng.between(2, 6) { points.push((rng.between(0, width), rng.between(0, height))) }
+  runs = fill(1, points)
+  for run in runs {
+    for x in [run.left - 1, run.left, run.right, run.right + 1] {
+      expect model_covers(points, x, run.y) == (run.left <= x <= run.right)
     }
   }
 }
