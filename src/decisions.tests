@@ -1,3 +1,4 @@
+import tasks
 import ./crowds { Crowd }
 import ./decision_model { is_inside, is_on_line, pixels_of }
 import ./frame { Span }
@@ -124,4 +125,15 @@ fn check_decisions(grid: Grid, bounds: Image, outlines: [Outline]) {
       (decision.place, outcome, decision.verdict.reason())
     })
   }
+}
+
+// Tests measure CPU time in steps, so the limit is the same on any machine.
+fn borderline_within(cpu: Duration, grid: Grid, bounds: Image, cell: [Run]) -> List<Decision> {
+  tasks.isolated(limits: tasks.Limits { cpu: :total(cpu) }, () => borderline(grid, bounds, cell))
+}
+
+test "a cell that runs down a whole slide is decided in time" {
+  slide = Image { ..image, height: 100_000 }
+  grid = Layout { across: Spacing {}, down: Spacing { size: 10 }, depth: Spacing {} }.grid(slide)
+  expect borderline_within(1s, grid, slide, fill(2, [(5, 0), (5, 99_999)])).size == 10_000
 }
