@@ -137,3 +137,29 @@ test "a cell that runs down a whole slide is decided in time" {
   grid = Layout { across: Spacing {}, down: Spacing { size: 10 }, depth: Spacing {} }.grid(slide)
   expect borderline_within(1s, grid, slide, fill(2, [(5, 0), (5, 99_999)])).size == 10_000
 }
+
+// A straight line from the top of the image to its bottom.
+data Strand { slice: sketches.Slice, top_x: sketches.Small, bottom_x: sketches.Small }
+
+test "the time for a cell's decisions goes by its size, whatever its shape" (
+  strands: [Strand; 3],
+  width: Side,
+  height: Side,
+  depth: Side,
+) {
+  tall = Image { ..image, height: 3000 }
+  grid = Layout {
+    across: Spacing { size: width },
+    down: Spacing { size: height },
+    depth: Spacing { size: depth },
+  }.grid(tall)
+
+  cell = strands
+    .sorted_by(strand => strand.slice)
+    .flat_map(strand => fill(strand.slice, [(strand.top_x, 0), (strand.bottom_x, tall.height - 1)]))
+
+  // Each row of frames meets the cell, and just one volume counts it.
+  found = borderline_within(10us * cell.size, grid, tall, cell)
+  expect found.size >= grid.rows.spans.size
+  expect found.count(decision => decision.verdict is :counted(_)) == 1
+}
