@@ -4,6 +4,7 @@ import ./frame { Volume, counts }
 import ./grid { Grid, Place }
 import ./pixels { Run }
 import ./specimen { Image }
+import ./suspects { Suspects }
 
 pub data Decision { place: Place, verdict: Verdict }
 pub type Verdict = counted(List<Closeness>) | rejected(Rejection)
@@ -95,7 +96,11 @@ pub fn borderline(grid: Grid, image: Image, cell: [Run]) -> List<Decision> {
 
   home = grid.home(cell)
   first_slice = cell.map(run => run.slice).min() else panic("a cell has a pixel")
-  strips = runs_by_column(grid, cell)
+
+  // Deeper layers reject the cell for its first slice, so they need none of its runs.
+  first_layer = grid.layers.find(first_slice, first_slice)
+  in_first_layer = cell.filter(run => grid.layers.find(run.slice, run.slice) == first_layer)
+  searched = Suspects(grid, in_first_layer)
   var decisions = List<Decision>()
   places = places_met(grid, cell)
   for index, place in places {
@@ -117,12 +122,14 @@ pub fn borderline(grid: Grid, image: Image, cell: [Run]) -> List<Decision> {
       if not remarks.is_empty() {
         decisions.push(Decision { place, verdict: :counted(remarks) })
       }
+    } else if first_slice < volume.slices.first {
+      decisions.push(Decision { place, verdict: :rejected(:appears_earlier(first_slice)) })
     } else {
-      strip = strips.get((place.layer, place.column)) else panic("the cell meets this column")
-      decisions.push(Decision {
-        place,
-        verdict: :rejected(rejection(volume, first_slice, strip, cell)),
-      })
+      runs = searched.at(grid, place)
+      reason = line_rejection(volume, runs)
+      prove every run in runs { cell.has(run) }
+      prove reason.is_true_of(volume, cell)
+      decisions.push(Decision { place, verdict: :rejected(reason) })
     }
   }
 
@@ -155,57 +162,6 @@ fn places_met(grid: Grid, cell: [Run]) -> List<Place> {
   places.keys().sorted_by(place => (place.layer, place.row, place.column))
 }
 
-// Whether the run is in the volume's slices, and in a pixel column that its forbidden line uses.
-spec fn is_in_strip(volume: Volume, run: Run) -> Bool {
-  volume.slices.first <= run.slice <= volume.slices.last
-    and run.left <= volume.xs.last
-    and run.right >= volume.xs.first - 1
-}
-
-spec fn is_strip_of(strip: [Run], volume: Volume, cell: [Run]) -> Bool {
-  (every run in strip { cell.has(run) and is_in_strip(volume, run) }) and every run in cell {
-    if is_in_strip(volume, run) { strip.has(run) }
-  }
-}
-
-spec fn strip_at(strips: Map<(Size, Size), List<Run>>, place: Place) -> [Run] {
-  strips.get((place.layer, place.column)) else []
-}
-
-// For each layer and column, the runs that could touch its forbidden lines. Dense tissue can link
-// into one huge cell, and searching all of that for every frame would take too long.
-fn runs_by_column(grid: Grid, cell: [Run]) -> Map<(Size, Size), List<Run>> {
-  claim every place: Place {
-    if grid.has(place) {
-      is_strip_of(strip_at(result, place), grid.volume(place), cell)
-    }
-  }
-
-  var strips = Map<(Size, Size), List<Run>>()
-  for index, run in cell {
-    invariant every place: Place {
-      if grid.has(place) {
-        is_strip_of(strip_at(strips, place), grid.volume(place), cell[..index])
-      }
-    }
-
-    layer = grid.layers.find(run.slice, run.slice) else continue
-    (start, end) = grid.columns.overlapping(run.left, run.right + 1)
-    for column in start..end {
-      invariant every place: Place {
-        is_done = place.layer == layer and place.column < column
-        if grid.has(place) {
-          is_strip_of(strip_at(strips, place), grid.volume(place), cell[..index + Int(is_done)])
-        }
-      }
-
-      strips.get_or_insert((layer, column), []).push(run)
-    }
-  }
-
-  strips
-}
-
 fn is_close(way: Closeness, volume: Volume, image: Image, run: Run) -> Bool {
   match way {
     :top_edge => volume.meets(run) and run.y == volume.ys.first
@@ -217,26 +173,24 @@ fn is_close(way: Closeness, volume: Volume, image: Image, run: Run) -> Bool {
   }
 }
 
-fn rejection(volume: Volume, first_slice: Int, strip: [Run], cell: [Run]) -> Rejection {
-  proved require is_strip_of(strip, volume, cell), any run in cell { volume.forbids(run) }
-  proved require any run in cell { run.slice == first_slice }
-  proved require every run in cell { run.slice >= first_slice }
-  claim result.is_true_of(volume, cell)
+fn line_rejection(volume: Volume, runs: [Run]) -> Rejection {
+  proved require every run in runs { volume.slices.first <= run.slice <= volume.slices.last }
+  proved require any run in runs { volume.forbids(run) }
+  claim result is not :appears_earlier(_) and result.is_true_of(volume, runs)
 
-  if first_slice < volume.slices.first { return :appears_earlier(first_slice) }
   for index, part in LinePart.all {
     invariant every tried in LinePart.all[..index] {
-      every run in strip { contact(tried, volume, run) is none }
+      every run in runs { contact(tried, volume, run) is none }
     }
 
-    for run in strip {
+    for run in runs {
       if contact(part, volume, run) is some(x) {
         return :touches(part, Pixel { x, y: run.y, slice: run.slice })
       }
     }
   }
 
-  lobe = cell.first_where(run => volume.forbids(run)) else panic("the grid rejected the cell")
+  lobe = runs.first_where(run => volume.forbids(run)) else panic("the grid rejected the cell")
   :lobe_beyond(Pixel { x: lobe.left, y: lobe.y, slice: lobe.slice })
 }
 
