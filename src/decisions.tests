@@ -1,3 +1,4 @@
+import random
 import tasks
 import ./crowds { Crowd }
 import ./decision_model { is_inside, is_on_line, pixels_of }
@@ -103,28 +104,45 @@ test "crowds give every kind of reason" {
   expect given.contains("above these slices") and given.contains("has a lobe")
 }
 
+// An outline that touches the line nearly always does so at many pixels, which hides a missed one.
+test "scattered pixels' decisions match the model too" (seed: Int) {
+  var rng = random.new(seed), cell = List<Run>()
+  for _ in 0..rng.between(1, 8) {
+    cell.append(fill(1, [(rng.between(0, 11), rng.between(0, 11))]))
+  }
+
+  cell.append(sketches.rectangle("joining", 2, (0, 0), (11, 11)).runs)
+  across = Spacing { size: rng.between(1, 6) }
+  down = Spacing { size: rng.between(1, 6) }
+  check_cell(Layout { across, down, depth: Spacing { size: 1 } }.grid(image), image, cell)
+}
+
 fn check_decisions(grid: Grid, bounds: Image, outlines: [Outline]) {
   for cell in links.cells(outlines, links.overlaps(outlines, 1)) {
-    found = borderline(grid, bounds, cell.runs)
-    var expected = List<(Place, Text, Text)>()
-    all = pixels_of(cell.runs)
-    for layer in 0..grid.layers.spans.size {
-      for row in 0..grid.rows.spans.size {
-        for column in 0..grid.columns.spans.size {
-          place = Place { layer, row, column }
-          verdict = found.first_where(decision => decision.place == place)?.verdict
-          check_verdict(grid.volume(place), all, verdict)
-          (outcome, reason) = decision_model.decision(grid.volume(place), bounds, all) else continue
-          expected.push((place, outcome, reason))
-        }
+    check_cell(grid, bounds, cell.runs)
+  }
+}
+
+fn check_cell(grid: Grid, bounds: Image, cell: [Run]) {
+  found = borderline(grid, bounds, cell)
+  var expected = List<(Place, Text, Text)>()
+  all = pixels_of(cell)
+  for layer in 0..grid.layers.spans.size {
+    for row in 0..grid.rows.spans.size {
+      for column in 0..grid.columns.spans.size {
+        place = Place { layer, row, column }
+        verdict = found.first_where(decision => decision.place == place)?.verdict
+        check_verdict(grid.volume(place), all, verdict)
+        (outcome, reason) = decision_model.decision(grid.volume(place), bounds, all) else continue
+        expected.push((place, outcome, reason))
       }
     }
-
-    expect expected == found.map(decision => {
-      outcome: Text = if decision.verdict is :counted(_) { "counted" } else { "rejected" }
-      (decision.place, outcome, decision.verdict.reason())
-    })
   }
+
+  expect expected == found.map(decision => {
+    outcome: Text = if decision.verdict is :counted(_) { "counted" } else { "rejected" }
+    (decision.place, outcome, decision.verdict.reason())
+  })
 }
 
 // Tests measure CPU time in steps, so the limit is the same on any machine.
@@ -136,6 +154,18 @@ test "a cell that runs down a whole slide is decided in time" {
   slide = Image { ..image, height: 100_000 }
   grid = Layout { across: Spacing {}, down: Spacing { size: 10 }, depth: Spacing {} }.grid(slide)
   expect borderline_within(1s, grid, slide, fill(2, [(5, 0), (5, 99_999)])).size == 10_000
+}
+
+test "so is one whose lobe is beyond every frame's line" {
+  slide = Image { ..image, height: 100_000 }
+  across = Spacing { range: Span { first: 4, last: 7 } }
+  grid = Layout { across, down: Spacing { size: 10 }, depth: Spacing {} }.grid(slide)
+  var cell = List<Run>()
+  for y in 0..100_000 by 10 { cell.append(fill(2, [(5, y + 5)])) }
+  cell.append(fill(2, [(1, 0), (1, 99_999)]))
+  expect borderline_within(1s, grid, slide, cell)
+      .count(decision => decision.verdict is :rejected(:lobe_beyond(_)))
+    == 10_000
 }
 
 // A straight line from the top of the image to its bottom.
