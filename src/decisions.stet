@@ -88,6 +88,11 @@ pub fn borderline(grid: Grid, image: Image, cell: [Run]) -> List<Decision> {
       == (grid.has(place) and is_borderline(grid.volume(place), image, cell))
   }
 
+  // No volume gives two.
+  claim every j in 0..result.size {
+    every i in 0..j { result[i].place != result[j].place }
+  }
+
   // Each verdict agrees with the counting rule, and its reason is true.
   claim every decision in result {
     grid.has(decision.place)
@@ -108,6 +113,11 @@ pub fn borderline(grid: Grid, image: Image, cell: [Run]) -> List<Decision> {
       grid.has(decision.place)
         and is_borderline(grid.volume(decision.place), image, cell)
         and decision.verdict.is_true_of(grid.volume(decision.place), image, cell)
+    }
+
+    invariant every decision in decisions { places[..index].has(decision.place) }
+    invariant every j in 0..decisions.size {
+      every i in 0..j { decisions[i].place != decisions[j].place }
     }
 
     invariant every done in places[..index] {
@@ -142,6 +152,9 @@ spec fn is_met(grid: Grid, place: Place, runs: [Run]) -> Bool {
 
 fn places_met(grid: Grid, cell: [Run]) -> List<Place> {
   claim every place: Place { result.has(place) == is_met(grid, place, cell) }
+  claim every j in 0..result.size {
+    every i in 0..j { result[i] != result[j] }
+  }
 
   var places = Set<Place>()
   for index, run in cell {
