@@ -41,8 +41,6 @@ pub fn fill(slice: Coordinate, points: [Point]) -> List<Run> {
       if point.1 < y { covers(runs, point.0, point.1) }
     }
 
-    invariant every run in runs { run.slice == slice and extends_to(points, run.right, run.y) }
-
     end = edges.partition_point(edge => edge.top.1 <= y)
     in_row.extend(edges[start..end])
     row = fill_row(slice, y, in_row)
@@ -50,9 +48,6 @@ pub fn fill(slice: Coordinate, points: [Point]) -> List<Run> {
       if point.1 == y { covers(row, point.0, y) }
     } by {
       prove any edge in edges { edge.ends_at(point) }
-      prove if point.1 == y {
-        any edge in in_row { edge.ends_at(point) }
-      }
     }
 
     runs.extend(row)

@@ -67,11 +67,7 @@ fn leftward_records(runs: [Run]) -> Records {
   claim are_leftward(result, runs)
 
   var records = Records {}
-  for index, run in runs {
-    invariant are_leftward(records, runs[..index])
-
-    records.add(-run.left, index)
-  }
+  for index, run in runs { records.add(-run.left, index) }
 
   records
 }
