@@ -57,8 +57,10 @@ it's part of a branch, or shares less than half of the smaller outline. Two cell
 may be one with a slice missing, or one that was traced twice.
 
 The exit code is 0 for a report, even with links to review, 1 for invalid outlines, 2 for a wrong
-option or an unreadable file, and 3 if output was lost. All the work is done in memory: 437,000
-outlines of 24 points took about 10 seconds and 1.7 GB.
+option or an unreadable file, and 3 if output was lost, or 141 if its reader closed the pipe.
+
+All the work is done in memory: 100,000 outlines of 24 points took about 3 seconds and 540 MB. However
+small the file, each pixel row of an outline takes about 100 bytes, and each volume about 400.
 
 ## What's proved, and what's tested
 
@@ -98,3 +100,5 @@ Only tested, without a model:
 - Refusing malformed JSON or options, the messages and the exit codes.
 - That the order of outlines in the file changes nothing, on specimens of up to eight outlines.
 - Stacks of up to 100,000 outlines, through the built program.
+- That a long line takes no more memory to fill than its rows need, and that the time for a tall
+  cell's decisions goes by its size.

@@ -68,7 +68,6 @@ fn leftward_records(runs: [Run]) -> Records {
 
   var records = Records {}
   for index, run in runs { records.add(-run.left, index) }
-
   records
 }
 
@@ -76,8 +75,7 @@ spec fn starts_in(run: Run, grid: Grid, column: Size) -> Bool {
   grid.columns.spans.get(column) is some(xs) and xs.first <= run.left <= xs.last
 }
 
-// Whether each column's records are of runs that start in it, and its last is as low as any of
-// them.
+// Whether each column's records are of runs that start in it, and its last is the lowest such run.
 spec fn are_downward(by_column: Map<Size, Records>, grid: Grid, runs: [Run]) -> Bool {
   (every column, records in by_column {
     every record in records.entries {
@@ -127,7 +125,8 @@ fn strips_of(grid: Grid, runs: [Run]) -> Map<Size, Strip> {
 }
 
 // Returns some of the runs, in their order. Among them is the first to touch each part of the
-// frame's forbidden line, and the first that the frame forbids.
+// frame's forbidden line, and the first that the frame forbids. That they're the first is only
+// tested.
 pub fn Suspects.at(self, grid: Grid, place: Place) -> List<Run> {
   proved require @is_for(grid), grid.has(place)
   proved require every run in @runs {
