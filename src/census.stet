@@ -2,7 +2,7 @@
 import ./frame { counts }
 import ./grid { Grid, Place }
 import ./layout { Layout }
-import ./links { Cell }
+import ./links { Cell, Linking }
 import ./review { Ambiguity }
 import ./specimen { Specimen }
 import ./tally
@@ -17,14 +17,15 @@ pub type Census {
 }
   claim every cell in @cells { cell.runs.size > 0 }
 
-pub fn Census.new(take specimen: Specimen, layout: Layout) -> Census {
+pub fn Census.new(take specimen: Specimen, layout: Layout, linking: Linking) -> Census {
   claim succeeds == layout.fits((old specimen).image)
 
   // The frames are those that were asked for, and the cells are those of the specimen.
   claim if succeeds {
+    outlines = result.specimen.outlines
     identical(result.specimen, old specimen)
       and layout.describes(result.grid, result.specimen.image)
-      and links.are_cells_of(result.cells, result.specimen.outlines)
+      and links.are_cells_of(result.cells, outlines, links.overlaps(outlines, 2, linking))
   }
 
   // Each volume's total is the number of cells that the counting rule gives it.
@@ -51,11 +52,16 @@ pub fn Census.new(take specimen: Specimen, layout: Layout) -> Census {
   // Every doubt about outlines that overlap within two slices is listed.
   claim if succeeds {
     outlines = result.specimen.outlines
-    review.lists_doubts(result.ambiguities, links.overlaps(outlines, 2), outlines, result.cells)
+    review.lists_doubts(
+      result.ambiguities,
+      links.overlaps(outlines, 2, linking),
+      outlines,
+      result.cells,
+    )
   }
 
   grid = layout.grid(specimen.image)
-  overlaps = links.overlaps(specimen.outlines, review.reach)
+  overlaps = links.overlaps(specimen.outlines, review.reach, linking)
   cells = links.cells(specimen.outlines, overlaps)
   prove every cell in cells {
     cell.runs.size > 0 and every run in cell.runs { specimen.image.holds(run) }

@@ -4,8 +4,13 @@ import ./pixels { Coordinate, Run }
 import ./specimen { Outline, is_sorted_by_slice }
 import ./sweep { share_a_pixel }
 
+pub type Percent = Int where 0 <= it <= 100
+
+// What the user asked of links. `min_overlap` is how much of the smaller outline a link needs.
+pub data Linking { min_overlap: Percent = 0 }
+
 // Outlines are given by their indexes, and `upper` is the smaller.
-pub data Overlap { upper: Size, lower: Size, slices_apart: Int, shared_pixels: Int }
+pub data Overlap { upper: Size, lower: Size, slices_apart: Int, shared_pixels: Size, is_link: Bool }
 
 // A cell's outlines are in the specimen's order, so the first is where it first appears.
 pub data Cell { outlines: List<Size>, runs: List<Run> }
@@ -44,12 +49,39 @@ pub spec fn has_no_pair_twice(found: [Overlap]) -> Bool {
   }
 }
 
+// The linking rule, for outlines that share a pixel. It believes the overlap's `shared_pixels`.
+pub spec fn Linking.calls_for_link(self, overlap: Overlap, outlines: [Outline]) -> Bool {
+  upper = outlines.get(overlap.upper) else return false
+  lower = outlines.get(overlap.lower) else return false
+  lower.slice == upper.slice + 1
+    and 100 * overlap.shared_pixels >= @min_overlap * min(pixel_count(upper), pixel_count(lower))
+}
+
+pub spec fn pixel_count(outline: Outline) -> Int {
+  outline.runs.sum(run => run.right - run.left + 1)
+}
+
+fn Linking.accepts(self, shared_pixels: Size, smaller_area: Int) -> Bool {
+  100 * shared_pixels >= @min_overlap * smaller_area
+}
+
 // Returns each pair of outlines that share pixels and are at most `reach` slices apart, in order.
-pub fn overlaps(outlines: [Outline], reach: Coordinate) -> List<Overlap> {
+pub fn overlaps(
+  outlines: [Outline],
+  reach: Coordinate,
+  linking: Linking = Linking {},
+) -> List<Overlap> {
   proved require is_sorted_by_slice(outlines)
   claim lists_overlaps(result, outlines, reach)
   claim has_no_pair_twice(result)
+  claim every overlap in result { overlap.is_link == linking.calls_for_link(overlap, outlines) }
 
+  // By default, any shared pixel links adjacent slices.
+  claim if linking.min_overlap == 0 {
+    every overlap in result { overlap.is_link == (overlap.slices_apart == 1) }
+  }
+
+  areas = outlines.map(outline => pixels.area(outline.runs))
   var found = List<Overlap>(), start = 0
   while start < outlines.size {
     invariant every overlap in found { overlap.is_real(outlines, reach) }
@@ -75,7 +107,9 @@ pub fn overlaps(outlines: [Outline], reach: Coordinate) -> List<Overlap> {
       }
 
       slices_apart = outlines[lower].slice - slice
-      found.push(Overlap { upper, lower, slices_apart, shared_pixels })
+      is_link =
+        slices_apart == 1 and linking.accepts(shared_pixels, min(areas[upper], areas[lower]))
+      found.push(Overlap { upper, lower, slices_apart, shared_pixels, is_link })
     }
 
     start = next
@@ -84,12 +118,10 @@ pub fn overlaps(outlines: [Outline], reach: Coordinate) -> List<Overlap> {
   found.sorted_by(overlap => (overlap.upper, overlap.lower))
 }
 
-pub fn Overlap.is_link(self) -> Bool { @slices_apart == 1 }
-
-// The linking rule. Two outlines are in the same cell just when a chain of links joins them.
-pub spec fn are_cells_of(cells: [Cell], outlines: [Outline]) -> Bool {
+// Two outlines are in the same cell just when a chain of links connects them.
+pub spec fn are_cells_of(cells: [Cell], outlines: [Outline], found: [Overlap]) -> Bool {
   is_partition(cells, outlines) and every cell in cells {
-    cuts_no_link(cell.outlines, outlines) and cell.is_connected(outlines)
+    cuts_no_link(cell.outlines, found) and cell.is_connected(found)
   }
 }
 
@@ -113,23 +145,17 @@ spec fn runs_at(outlines: [Outline], index: Size) -> List<Run> {
   if index < outlines.size { outlines[index].runs } else { [] }
 }
 
-// Whether outlines that overlap in adjacent slices are both in the group, or both outside it.
-pub spec fn cuts_no_link(group: [Size], outlines: [Outline]) -> Bool {
-  every upper in 0..outlines.size {
-    every lower in 0..outlines.size {
-      if are_linked(outlines[upper], outlines[lower]) { group.has(upper) == group.has(lower) }
-    }
+// Whether linked outlines are both in the group, or both outside it.
+pub spec fn cuts_no_link(group: [Size], found: [Overlap]) -> Bool {
+  every overlap in found {
+    if overlap.is_link { group.has(overlap.upper) == group.has(overlap.lower) }
   }
 }
 
-pub spec fn are_linked(upper: Outline, lower: Outline) -> Bool {
-  lower.slice == upper.slice + 1 and share_a_pixel(upper, lower)
-}
-
 // Whether links hold the cell together, so that any way of dividing it would cut one.
-pub spec fn Cell.is_connected(self, outlines: [Outline]) -> Bool {
+pub spec fn Cell.is_connected(self, found: [Overlap]) -> Bool {
   every group: List<Size> {
-    if cuts_no_link(group, outlines) {
+    if cuts_no_link(group, found) {
       every a in @outlines {
         every b in @outlines { group.has(a) == group.has(b) }
       }
@@ -139,38 +165,22 @@ pub spec fn Cell.is_connected(self, outlines: [Outline]) -> Bool {
 
 // Returns the cells in the order of their first outlines.
 pub fn cells(outlines: [Outline], found: [Overlap]) -> List<Cell> {
-  proved require lists_links(found, outlines)
-  claim are_cells_of(result, outlines)
+  proved require every overlap in found { overlap.upper <= overlap.lower < outlines.size }
+  claim are_cells_of(result, outlines, found)
 
   grouped(outlines, roots(outlines, found))
 }
 
-// Whether `found` has every link, and calls nothing else one.
-pub spec fn lists_links(found: [Overlap], outlines: [Outline]) -> Bool {
-  (every overlap in found {
-    overlap.upper < outlines.size
-      and overlap.lower < outlines.size
-      and overlap.is_link() == are_linked(outlines[overlap.upper], outlines[overlap.lower])
-  })
-    and every upper in 0..outlines.size {
-      every lower in 0..outlines.size {
-        if are_linked(outlines[upper], outlines[lower]) {
-          any overlap in found { overlap.upper == upper and overlap.lower == lower }
-        }
-      }
-    }
-}
-
 // Labels each outline with the first outline of its cell.
 fn roots(outlines: [Outline], found: [Overlap]) -> List<Size> {
-  proved require lists_links(found, outlines)
+  proved require every overlap in found { overlap.upper <= overlap.lower < outlines.size }
   claim result.size == outlines.size
   claim every overlap in found {
-    if overlap.is_link() { result[overlap.upper] == result[overlap.lower] }
+    if overlap.is_link { result[overlap.upper] == result[overlap.lower] }
   }
 
   claim every group: List<Size> {
-    if cuts_no_link(group, outlines) {
+    if cuts_no_link(group, found) {
       every index, root in result { group.has(index) == group.has(root) }
     }
   }
@@ -178,20 +188,20 @@ fn roots(outlines: [Outline], found: [Overlap]) -> List<Size> {
   var linked = graph.UnionFind()
   for done, overlap in found {
     invariant every link in found[..done] {
-      if link.is_link() {
+      if link.is_link {
         linked.smallest_in_set(link.upper) == linked.smallest_in_set(link.lower)
       }
     }
 
     invariant every group: List<Size> {
-      if cuts_no_link(group, outlines) {
+      if cuts_no_link(group, found) {
         every index in 0..outlines.size {
           group.has(index) == group.has(linked.smallest_in_set(index))
         }
       }
     }
 
-    if overlap.is_link() { _ = linked.union(overlap.upper, overlap.lower) }
+    if overlap.is_link { _ = linked.union(overlap.upper, overlap.lower) }
   }
 
   linked.labels(outlines.size)

@@ -1,8 +1,8 @@
 import ./crowds { Crowd }
-import ./sketches { Sketch, model_labels, outlines_of, rectangle, shared_pixels }
+import ./sketches { Sketch, is_linked, model_labels, outlines_of, rectangle, shared_pixels }
 
-fn groups(outlines: [Outline]) -> List<List<Size>> {
-  cells(outlines, overlaps(outlines, 2)).map(cell => cell.outlines)
+fn groups(outlines: [Outline], linking: Linking = Linking {}) -> List<List<Size>> {
+  cells(outlines, overlaps(outlines, 2, linking)).map(cell => cell.outlines)
 }
 
 test "one shared pixel links adjacent slices, and lying side by side doesn't" {
@@ -21,6 +21,15 @@ test "two lobes that join further down are one cell" {
   expect groups(lobes + [rectangle("c", 2, (0, 0), (6, 1))]) == [[0, 1, 2]]
 }
 
+test "a link needs its share of the smaller outline, with no rounding" {
+  small = rectangle("a", 1, (0, 0), (2, 0))
+  two_thirds = [small, rectangle("b", 2, (1, 0), (9, 9))]
+  expect groups(two_thirds, Linking { min_overlap: 66 }) == [[0, 1]]
+  expect groups(two_thirds, Linking { min_overlap: 67 }) == [[0], [1]]
+  expect groups([small, rectangle("b", 2, (0, 0), (9, 9))], Linking { min_overlap: 100 })
+    == [[0, 1]]
+}
+
 test "overlaps match a comparison of every pair" (sketches: List<Sketch>) {
   check_overlaps(outlines_of(sketches))
 }
@@ -35,7 +44,16 @@ test "a crowd's overlaps and cells match the models too" (seed: Int) {
   check_cells(outlines)
 }
 
-fn check_overlaps(outlines: [Outline]) {
+test "links and cells match the models, whatever overlap is needed" (
+  seed: Int,
+  min_overlap: Percent,
+) {
+  outlines = Crowd(seed).outlines()
+  check_overlaps(outlines, Linking { min_overlap })
+  check_cells(outlines, Linking { min_overlap })
+}
+
+fn check_overlaps(outlines: [Outline], linking: Linking = Linking {}) {
   var expected = List<Overlap>()
   for upper in 0..outlines.size {
     for lower in upper + 1..outlines.size {
@@ -43,17 +61,18 @@ fn check_overlaps(outlines: [Outline]) {
       if slices_apart > 2 { continue }
       shared = shared_pixels(outlines[upper], outlines[lower])
       if shared > 0 {
-        expected.push(Overlap { upper, lower, slices_apart, shared_pixels: shared })
+        is_link = is_linked(outlines, upper, lower, linking)
+        expected.push(Overlap { upper, lower, slices_apart, shared_pixels: shared, is_link })
       }
     }
   }
 
-  expect overlaps(outlines, 2) == expected
+  expect overlaps(outlines, 2, linking) == expected
 }
 
-fn check_cells(outlines: [Outline]) {
-  labels = model_labels(outlines)
-  found = cells(outlines, overlaps(outlines, 2))
+fn check_cells(outlines: [Outline], linking: Linking = Linking {}) {
+  labels = model_labels(outlines, linking)
+  found = cells(outlines, overlaps(outlines, 2, linking))
   expect found.sum(cell => cell.outlines.size) == outlines.size
   expect found.map(cell => cell.outlines[0]).is_sorted()
   for cell in found {

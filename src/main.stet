@@ -6,6 +6,7 @@ import ./axis { Length }
 import ./census { Census }
 import ./frame { Span }
 import ./layout { Layout, Spacing }
+import ./links { Linking, Percent }
 import ./report
 import ./specimen
 
@@ -18,6 +19,7 @@ data Options {
   x: Span?,              // lay frames over only these pixel columns, numbered from 0
   y: Span?,              // lay frames over only these pixel rows, numbered from 0
   slices: Span?,         // count in only these slices, numbered from 1
+  overlap: Percent = 0,  // the percentage of the smaller outline that a link needs
 } where step is none or frame is not none, "--step needs --frame"
 
 Options is cli.Cli {
@@ -28,6 +30,7 @@ Options is cli.Cli {
   x as "--x FROM-TO"
   y as "--y FROM-TO"
   slices as "--slices FROM-TO"
+  overlap as "--overlap P"
 }
 
 data Dimensions { width: Length, height: Length }
@@ -58,7 +61,7 @@ fn Options.layout(self) -> Layout {
 
 fn run(options: Options) -> Text {
   traced = specimen.parse(io.reader_or_stdin(options.file.path()).read_all())
-  report.text(Census(traced, options.layout()))
+  report.text(Census(traced, options.layout(), Linking { min_overlap: options.overlap }))
 }
 
 // Prints the message on standard error, with any control characters escaped, and returns the code.

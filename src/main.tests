@@ -191,3 +191,59 @@ test "a reader that goes away ends the tool with 141" with scenarios {
     expect process.wait_for_exit(1m) == 141
   })
 }
+
+// An outline that's a rectangle, from one corner to the other.
+fn box(id: Str, slice: Int, from: (Int, Int), to: (Int, Int)) -> Text {
+  points = "[{from.0}, {from.1}], [{to.0}, {from.1}], [{to.0}, {to.1}], [{from.0}, {to.1}]"
+  "\{\"id\": \"{id}\", \"slice\": {slice}, \"points\": [{points}]}"
+}
+
+fn stack_of(slices: Int, outlines: [Text]) -> Text {
+  image = `"width": 20, "height": 20, "pixel_um": 1, "slice_um": 1`
+  "\{\"image\": \{{image}, \"slices\": {slices}}, \"outlines\": [{outlines.join(", ")}]}"
+}
+
+fn printed(report: Str) -> CommandResult { CommandResult { exit_code: 0, stdout: "{report}\n" } }
+
+test "--overlap keeps neighbors that share a border apart" with scenarios {
+  input = stack_of(5, [
+    box("a", 2, (2, 2), (6, 6)),
+    box("b", 2, (6, 2), (10, 6)),
+    box("a", 3, (2, 2), (6, 6)),
+    box("b", 3, (6, 2), (10, 6)),
+  ])
+
+  with_tool(() => {
+    expect run_command("-", input: input).stdout.starts_with("4 outlines, 1 cell,")
+    expect run_command("- --overlap 0", input: input) == run_command("-", input: input)
+    expect run_command("- --overlap 50", input: input) == printed("""
+      4 outlines, 2 cells, 2 counted, 0 links to review
+
+      Counts per volume
+      volume  x     y     slices  cells   um3  cells_per_mm3
+      d1r1c1  0-19  0-19  1-5         2  2000        1000000
+      total                           2  2000        1000000
+
+      Cells
+      cell  counted_in  outlines
+      a@2   d1r1c1      a@2 a@3
+      b@2   d1r1c1      b@2 b@3
+
+      Borderline decisions
+      none
+
+      Ambiguous links
+      none
+      """)
+  })
+}
+
+test "--overlap is a whole number from 0 to 100" with scenarios {
+  with_tool(() => {
+    expect output_of("--overlap 100").starts_with("7 outlines")
+    for value in ["101", "-1", "50.5", "50%", "1e1", "0x10", "half", ""] {
+      ran = run_command("tissue.json --overlap={value}")
+      expect ran.exit_code == 2 and ran.stdout == "" and ran.stderr.contains("--overlap")
+    }
+  })
+}

@@ -100,7 +100,7 @@ fn link_rows(census: Census) -> List<List<Text>> {
       census.specimen.outlines[overlap.upper].name(),
       census.specimen.outlines[overlap.lower].name(),
       "{overlap.shared_pixels}",
-      if overlap.is_link() { "one cell" } else { "two cells" },
+      if overlap.is_link { "one cell" } else { "two cells" },
       doubts.map(doubt => doubt.text).join("; "),
     ])
   }

@@ -4,17 +4,18 @@ import ./decision_model { is_counted, pixels_of }
 import ./decisions { Pixel }
 import ./doubt_model { doubtful_pairs }
 import ./frame { Volume }
+import ./links { Linking }
 import ./review { Doubt }
 import ./sketches { model_labels, shared_pixels }
 import ./specimen { Outline }
 
 data PlainCell { names: List<Text>, pixels: List<Pixel> }
 
-pub fn lines(crowd: Crowd) -> List<Text> {
+pub fn lines(crowd: Crowd, linking: Linking = Linking {}) -> List<Text> {
   outlines = crowd.outlines()
   volumes = crowd.volumes()
-  cells = plain_cells(outlines)
-  links = link_lines(outlines)
+  cells = plain_cells(outlines, linking)
+  links = link_lines(outlines, linking)
   counted = cells.count(cell => volumes.any(((_, volume)) => is_counted(volume, cell.pixels)))
   sizes = "{outlines.size} outlines, {cells.size.with_noun("cell", "cells")}"
   summary: List<Text> = [
@@ -36,8 +37,8 @@ fn section(title: Str, header: Str, rows: [Text]) -> List<Text> {
   top + rows
 }
 
-fn plain_cells(outlines: [Outline]) -> List<PlainCell> {
-  labels = model_labels(outlines)
+fn plain_cells(outlines: [Outline], linking: Linking) -> List<PlainCell> {
+  labels = model_labels(outlines, linking)
   var cells = List.filled(outlines.size, PlainCell { names: [], pixels: [] })
   for index, outline in outlines {
     cells[labels[index]].names.push(outline.name())
@@ -89,9 +90,9 @@ fn decision_lines(cells: [PlainCell], volumes: [(Text, Volume)]) -> List<Text> {
   rows
 }
 
-fn link_lines(outlines: [Outline]) -> List<Text> {
-  labels = model_labels(outlines)
-  doubtful_pairs(outlines).map(((i, j, doubts)) => {
+fn link_lines(outlines: [Outline], linking: Linking) -> List<Text> {
+  labels = model_labels(outlines, linking)
+  doubtful_pairs(outlines, linking).map(((i, j, doubts)) => {
     shared = shared_pixels(outlines[i], outlines[j])
     treated_as = if labels[i] == labels[j] { "one cell" } else { "two cells" }
     reasons = doubts.map(wording).join("; ")

@@ -1,5 +1,5 @@
 // Finds the overlaps where linking, or not linking, may have changed the count.
-import ./links { Cell, Overlap, are_linked }
+import ./links { Cell, Overlap, pixel_count }
 import ./pixels
 import ./specimen { Outline }
 
@@ -20,26 +20,36 @@ pub data Ambiguity { overlap: Overlap, doubts: List<Doubt> }
 // What one outline's links make of it.
 type Standing { area: Int, cell: Int = 0, links_up: Int = 0, links_down: Int = 0 }
 
-// What each doubt means, in terms of the outlines. It believes the overlap's `shared_pixels`.
-spec fn Doubt.is_true_of(self, overlap: Overlap, outlines: [Outline], cells: [Cell]) -> Bool {
+// What each doubt means. It believes the overlap's `shared_pixels`.
+spec fn Doubt.is_true_of(
+  self,
+  overlap: Overlap,
+  overlaps: [Overlap],
+  outlines: [Outline],
+  cells: [Cell],
+) -> Bool {
   upper = outlines.get(overlap.upper) else return false
   lower = outlines.get(overlap.lower) else return false
   shares_half = 2 * overlap.shared_pixels >= min(pixel_count(upper), pixel_count(lower))
   are_two_cells = not are_one_cell(cells, overlap.upper, overlap.lower)
-  match self {
-    :split => are_linked(upper, lower)
-      and any i, other in outlines { i != overlap.lower and are_linked(upper, other) }
-    :merge => are_linked(upper, lower)
-      and any i, other in outlines { i != overlap.upper and are_linked(other, lower) }
-    :slight => are_linked(upper, lower) and not shares_half
-    :gap => lower.slice == upper.slice + 2 and are_two_cells and every other in outlines {
-      not are_linked(upper, other) and not are_linked(other, lower)
+  are_loose_ends = every other in overlaps {
+    if other.is_link {
+      other.upper != overlap.upper and other.lower != overlap.lower
     }
+  }
+
+  match self {
+    :split => overlap.is_link and any other in overlaps {
+      other.is_link and other.upper == overlap.upper and other.lower != overlap.lower
+    }
+    :merge => overlap.is_link and any other in overlaps {
+      other.is_link and other.lower == overlap.lower and other.upper != overlap.upper
+    }
+    :slight => overlap.is_link and not shares_half
+    :gap => lower.slice == upper.slice + 2 and are_two_cells and are_loose_ends
     :duplicate => lower.slice == upper.slice and are_two_cells and shares_half
   }
 }
-
-spec fn pixel_count(outline: Outline) -> Int { outline.runs.sum(run => run.right - run.left + 1) }
 
 spec fn are_one_cell(cells: [Cell], a: Size, b: Size) -> Bool {
   any cell in cells { cell.outlines.has(a) and cell.outlines.has(b) }
@@ -54,12 +64,12 @@ pub spec fn lists_doubts(
 ) -> Bool {
   (every entry in listed {
     overlaps.has(entry.overlap) and entry.doubts.size > 0 and every doubt: Doubt {
-      entry.doubts.has(doubt) == doubt.is_true_of(entry.overlap, outlines, cells)
+      entry.doubts.has(doubt) == doubt.is_true_of(entry.overlap, overlaps, outlines, cells)
     }
   })
     and every overlap in overlaps {
       every doubt: Doubt {
-        if doubt.is_true_of(overlap, outlines, cells) {
+        if doubt.is_true_of(overlap, overlaps, outlines, cells) {
           any entry in listed { entry.overlap == overlap }
         }
       }
@@ -67,8 +77,7 @@ pub spec fn lists_doubts(
 }
 
 pub fn ambiguities(outlines: [Outline], overlaps: [Overlap], cells: [Cell]) -> List<Ambiguity> {
-  proved require links.lists_overlaps(overlaps, outlines, reach),
-    links.lists_links(overlaps, outlines)
+  proved require links.lists_overlaps(overlaps, outlines, reach)
   proved require links.has_no_pair_twice(overlaps), links.is_partition(cells, outlines)
   claim lists_doubts(result, overlaps, outlines, cells)
 
@@ -76,11 +85,11 @@ pub fn ambiguities(outlines: [Outline], overlaps: [Overlap], cells: [Cell]) -> L
   prove every overlap in overlaps {
     every doubt: Doubt {
       doubt.applies(overlap, standings[overlap.upper], standings[overlap.lower])
-        == doubt.is_true_of(overlap, outlines, cells)
+        == doubt.is_true_of(overlap, overlaps, outlines, cells)
     }
   } by {
-    counting_links_down(outlines, overlaps, overlap)
-    counting_links_up(outlines, overlaps, overlap)
+    counting_links_down(overlaps, overlap)
+    counting_links_up(overlaps, overlap)
     prove (standings[overlap.upper].cell == standings[overlap.lower].cell)
         == are_one_cell(cells, overlap.upper, overlap.lower) by {
       prove cells[standings[overlap.upper].cell].outlines.has(overlap.upper)
@@ -96,35 +105,31 @@ pub fn ambiguities(outlines: [Outline], overlaps: [Overlap], cells: [Cell]) -> L
 }
 
 spec fn links_down(overlaps: [Overlap], outline: Int) -> Int {
-  overlaps.count(overlap => overlap.is_link() and overlap.upper == outline)
+  overlaps.count(overlap => overlap.is_link and overlap.upper == outline)
 }
 
 spec fn links_up(overlaps: [Overlap], outline: Int) -> Int {
-  overlaps.count(overlap => overlap.is_link() and overlap.lower == outline)
+  overlaps.count(overlap => overlap.is_link and overlap.lower == outline)
 }
 
-proof fn counting_links_down(outlines: [Outline], overlaps: [Overlap], overlap: Overlap) {
-  require links.lists_links(overlaps, outlines),
-    links.has_no_pair_twice(overlaps),
-    overlaps.has(overlap)
+proof fn counting_links_down(overlaps: [Overlap], overlap: Overlap) {
+  require links.has_no_pair_twice(overlaps), overlaps.has(overlap)
   claim (links_down(overlaps, overlap.upper) == 0)
-    == every other in outlines { not are_linked(outlines[overlap.upper], other) }
-  claim if overlap.is_link() {
-    (links_down(overlaps, overlap.upper) > 1) == any i, other in outlines {
-      i != overlap.lower and are_linked(outlines[overlap.upper], other)
+    == every other in overlaps { not other.is_link or other.upper != overlap.upper }
+  claim if overlap.is_link {
+    (links_down(overlaps, overlap.upper) > 1) == any other in overlaps {
+      other.is_link and other.upper == overlap.upper and other.lower != overlap.lower
     }
   }
 }
 
-proof fn counting_links_up(outlines: [Outline], overlaps: [Overlap], overlap: Overlap) {
-  require links.lists_links(overlaps, outlines),
-    links.has_no_pair_twice(overlaps),
-    overlaps.has(overlap)
+proof fn counting_links_up(overlaps: [Overlap], overlap: Overlap) {
+  require links.has_no_pair_twice(overlaps), overlaps.has(overlap)
   claim (links_up(overlaps, overlap.lower) == 0)
-    == every other in outlines { not are_linked(other, outlines[overlap.lower]) }
-  claim if overlap.is_link() {
-    (links_up(overlaps, overlap.lower) > 1) == any i, other in outlines {
-      i != overlap.upper and are_linked(other, outlines[overlap.lower])
+    == every other in overlaps { not other.is_link or other.lower != overlap.lower }
+  claim if overlap.is_link {
+    (links_up(overlaps, overlap.lower) > 1) == any other in overlaps {
+      other.is_link and other.lower == overlap.lower and other.upper != overlap.upper
     }
   }
 }
@@ -166,7 +171,7 @@ fn standings_of(outlines: [Outline], overlaps: [Overlap], cells: [Cell]) -> List
         and standing.links_up == links_up(overlaps[..done], i)
     }
 
-    if not overlap.is_link() { continue }
+    if not overlap.is_link { continue }
     standings[overlap.upper].links_down += 1
     standings[overlap.lower].links_up += 1
   }
@@ -178,9 +183,9 @@ fn Doubt.applies(self, overlap: Overlap, upper: Standing, lower: Standing) -> Bo
   is_slight = 2 * overlap.shared_pixels < min(upper.area, lower.area)
   are_two_cells = upper.cell != lower.cell
   match self {
-    :split => overlap.is_link() and upper.links_down > 1
-    :merge => overlap.is_link() and lower.links_up > 1
-    :slight => overlap.is_link() and is_slight
+    :split => overlap.is_link and upper.links_down > 1
+    :merge => overlap.is_link and lower.links_up > 1
+    :slight => overlap.is_link and is_slight
     :gap =>
       overlap.slices_apart == 2 and are_two_cells and upper.links_down == 0 and lower.links_up == 0
     // Neighbors often share the pixels of a border, so a slight overlap is no cause for doubt.

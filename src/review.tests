@@ -1,16 +1,17 @@
 import ./axis { Length }
 import ./crowds { Crowd }
 import ./doubt_model { doubtful_pairs }
+import ./links { Linking, Percent }
 import ./pixels { Coordinate }
 import ./sketches { Sketch, outlines_of, rectangle, shared_pixels }
 
-fn find(outlines: [Outline]) -> List<Ambiguity> {
-  overlaps = links.overlaps(outlines, reach)
+fn find(outlines: [Outline], linking: Linking = Linking {}) -> List<Ambiguity> {
+  overlaps = links.overlaps(outlines, reach, linking)
   ambiguities(outlines, overlaps, links.cells(outlines, overlaps))
 }
 
-fn listed(outlines: [Outline]) -> Text {
-  find(outlines)
+fn listed(outlines: [Outline], linking: Linking = Linking {}) -> Text {
+  find(outlines, linking)
     .map(found => {
       pair = outlines[found.overlap.upper].id + outlines[found.overlap.lower].id
       "{pair} {found.doubts.map(doubt => doubt.name).join("+")}"
@@ -59,10 +60,16 @@ test "outlines that are already one cell get no warning of a missing slice or a 
   expect listed(top + bottom[..2]) == "ab split, ac split, be gap"
 }
 
-fn check_doubts(outlines: [Outline]) {
-  expect find(outlines)
+test "an overlap that falls short is no arm of a branch, and no slight link" {
+  fork = [bar("a", 1, 0, 9), bar("b", 2, 0, 3), bar("c", 2, 9, 12)]
+  expect listed(fork, Linking { min_overlap: 25 }) == "ab split, ac split+slight"
+  expect listed(fork, Linking { min_overlap: 26 }) == ""
+}
+
+fn check_doubts(outlines: [Outline], linking: Linking = Linking {}) {
+  expect find(outlines, linking)
       .map(found => (Int(found.overlap.upper), Int(found.overlap.lower), found.doubts))
-    == doubtful_pairs(outlines)
+    == doubtful_pairs(outlines, linking)
 }
 
 test "every pair has just the doubts that the model gives it" (sketches: List<Sketch>) {
@@ -70,6 +77,10 @@ test "every pair has just the doubts that the model gives it" (sketches: List<Sk
 }
 
 test "a crowd's doubts match the model too" (seed: Int) { check_doubts(Crowd(seed).outlines()) }
+
+test "doubts match the model, whatever overlap is needed" (seed: Int, min_overlap: Percent) {
+  check_doubts(Crowd(seed).outlines(), Linking { min_overlap })
+}
 
 test "crowds raise every doubt" {
   var raised = Set<Doubt>()

@@ -1,5 +1,6 @@
 // Small generated specimens, and slow, plain answers about their pixels.
 import ./axis { Length }
+import ./links { Linking }
 import ./pixels { Point, Run }
 import ./specimen { Image, Outline }
 
@@ -47,12 +48,20 @@ pub fn shared_pixels(a: Outline, b: Outline) -> Int {
   pixel_set(a.runs).intersection(pixel_set(b.runs)).size
 }
 
+pub fn is_linked(outlines: [Outline], upper: Size, lower: Size, linking: Linking) -> Bool {
+  if outlines[lower].slice != outlines[upper].slice + 1 { return false }
+  shared = shared_pixels(outlines[upper], outlines[lower])
+  shared > 0 and [upper, lower].any(index => {
+    shared * 100 / pixel_set(outlines[index].runs).size >= linking.min_overlap
+  })
+}
+
 // Labels each outline with the first outline of its cell.
-pub fn model_labels(outlines: [Outline]) -> List<Int> {
+pub fn model_labels(outlines: [Outline], linking: Linking = Linking {}) -> List<Int> {
   var labels = List.filled_by(outlines.size, index => Int(index))
-  for i, upper in outlines {
-    for j, lower in outlines {
-      if lower.slice != upper.slice + 1 or shared_pixels(upper, lower) == 0 { continue }
+  for i in 0..outlines.size {
+    for j in 0..outlines.size {
+      if not is_linked(outlines, i, j, linking) { continue }
       (kept, dropped) = (min(labels[i], labels[j]), max(labels[i], labels[j]))
       labels = labels.map(label => if label == dropped { kept } else { label })
     }
