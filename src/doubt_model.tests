@@ -41,8 +41,8 @@ fn doubts_about(
     if not shares_half { doubts.push(:slight) }
   } else if lower.slice == upper.slice {
     if are_two_cells and shares_half { doubts.push(:duplicate) }
-  } else if lower.slice == upper.slice + 2 and are_two_cells and below == 0 and above == 0 {
-    doubts.push(:gap)
+  } else if are_two_cells and below == 0 and above == 0 {
+    doubts.push(if lower.slice == upper.slice + 2 { :gap } else { :shortfall })
   }
 
   doubts

@@ -247,3 +247,39 @@ test "--overlap is a whole number from 0 to 100" with scenarios {
     }
   })
 }
+
+test "half of the smaller outline links, and two ends that share less are listed" with scenarios {
+  input = stack_of(5, [
+    box("a", 2, (2, 2), (5, 5)),
+    box("b", 3, (4, 2), (7, 5)),
+    box("c", 2, (2, 10), (6, 14)),
+    box("d", 3, (5, 10), (9, 14)),
+    box("e", 4, (9, 10), (13, 14)),
+    box("f", 4, (5, 10), (7, 14)),
+  ])
+
+  with_tool(() => {
+    expect run_command("- --overlap 50", input: input) == printed("""
+      6 outlines, 4 cells, 4 counted, 1 link to review
+
+      Counts per volume
+      volume  x     y     slices  cells   um3  cells_per_mm3
+      d1r1c1  0-19  0-19  1-5         4  2000        2000000
+      total                           4  2000        2000000
+
+      Cells
+      cell  counted_in  outlines
+      a@2   d1r1c1      a@2 b@3
+      c@2   d1r1c1      c@2
+      d@3   d1r1c1      d@3 f@4
+      e@4   d1r1c1      e@4
+
+      Borderline decisions
+      none
+
+      Ambiguous links
+      first  second  shared_pixels  treated_as  reason
+      c@2    d@3     10             two cells   may be one cell with too little overlap
+      """)
+  })
+}

@@ -106,4 +106,5 @@ table wording(doubt: Doubt) -> Str {
   :slight    => "they share less than half of the smaller one"
   :gap       => "may be one cell with a slice missing"
   :duplicate => "may be one cell traced twice"
+  :shortfall => "may be one cell with too little overlap"
 }

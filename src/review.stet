@@ -13,6 +13,7 @@ pub table Doubt | text: Str {
   slight        | "they share less than half of the smaller one"
   gap           | "may be one cell with a slice missing"
   duplicate     | "may be one cell traced twice"
+  shortfall     | "may be one cell with too little overlap"
 }
 
 pub data Ambiguity { overlap: Overlap, doubts: List<Doubt> }
@@ -48,6 +49,7 @@ spec fn Doubt.is_true_of(
     :slight => overlap.is_link and not shares_half
     :gap => lower.slice == upper.slice + 2 and are_two_cells and are_loose_ends
     :duplicate => lower.slice == upper.slice and are_two_cells and shares_half
+    :shortfall => lower.slice == upper.slice + 1 and are_two_cells and are_loose_ends
   }
 }
 
@@ -182,13 +184,14 @@ fn standings_of(outlines: [Outline], overlaps: [Overlap], cells: [Cell]) -> List
 fn Doubt.applies(self, overlap: Overlap, upper: Standing, lower: Standing) -> Bool {
   is_slight = 2 * overlap.shared_pixels < min(upper.area, lower.area)
   are_two_cells = upper.cell != lower.cell
+  are_loose_ends = upper.links_down == 0 and lower.links_up == 0
   match self {
     :split => overlap.is_link and upper.links_down > 1
     :merge => overlap.is_link and lower.links_up > 1
     :slight => overlap.is_link and is_slight
-    :gap =>
-      overlap.slices_apart == 2 and are_two_cells and upper.links_down == 0 and lower.links_up == 0
+    :gap => overlap.slices_apart == 2 and are_two_cells and are_loose_ends
     // Neighbors often share the pixels of a border, so a slight overlap is no cause for doubt.
     :duplicate => overlap.slices_apart == 0 and are_two_cells and not is_slight
+    :shortfall => overlap.slices_apart == 1 and are_two_cells and are_loose_ends
   }
 }

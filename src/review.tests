@@ -66,6 +66,13 @@ test "an overlap that falls short is no arm of a branch, and no slight link" {
   expect listed(fork, Linking { min_overlap: 26 }) == ""
 }
 
+test "too little overlap is listed where one cell ends and another begins" {
+  half = Linking { min_overlap: 50 }
+  expect listed([bar("a", 1, 0, 3), bar("b", 2, 3, 6)], half) == "ab shortfall"
+  expect listed([bar("a", 1, 0, 3), bar("b", 2, 3, 6), bar("c", 2, 0, 1)], half) == ""
+  expect listed([bar("a", 1, 0, 3), bar("b", 1, 5, 6), bar("c", 2, 3, 6)], half) == ""
+}
+
 fn check_doubts(outlines: [Outline], linking: Linking = Linking {}) {
   expect find(outlines, linking)
       .map(found => (Int(found.overlap.upper), Int(found.overlap.lower), found.doubts))
@@ -88,7 +95,9 @@ test "crowds raise every doubt" {
     raised.extend(find(Crowd(seed).outlines()).flat_map(found => found.doubts))
   }
 
-  expect raised == Set.of(Doubt.all)
+  expect raised == Set.of(Doubt.all.filter(doubt => doubt != :shortfall))
+  expect find(Crowd(0).outlines(), Linking { min_overlap: 50 })
+    .any(found => found.doubts.has(:shortfall))
 }
 
 test "a link goes unlisted exactly when it's one to one, and shares half" (sketches: List<Sketch>) {
