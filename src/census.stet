@@ -4,6 +4,7 @@ import ./grid { Grid, Place }
 import ./layout { Layout }
 import ./links { Cell, Linking }
 import ./review { Ambiguity }
+import ./rulings
 import ./specimen { Specimen }
 import ./tally
 
@@ -18,6 +19,7 @@ pub type Census {
   claim every cell in @cells { cell.runs.size > 0 }
 
 pub fn Census.new(take specimen: Specimen, layout: Layout, linking: Linking) -> Census {
+  proved require rulings.are_about(linking.rulings, specimen.outlines)
   claim succeeds == layout.fits((old specimen).image)
 
   // The frames are those that were asked for, and the cells are those of the specimen.
@@ -25,7 +27,12 @@ pub fn Census.new(take specimen: Specimen, layout: Layout, linking: Linking) -> 
     outlines = result.specimen.outlines
     identical(result.specimen, old specimen)
       and layout.describes(result.grid, result.specimen.image)
-      and links.are_cells_of(result.cells, outlines, links.overlaps(outlines, 2, linking))
+      and links.are_cells_of(
+        result.cells,
+        outlines,
+        links.overlaps(outlines, 2, linking),
+        linking.rulings,
+      )
   }
 
   // Each volume's total is the number of cells that the counting rule gives it.
@@ -57,12 +64,13 @@ pub fn Census.new(take specimen: Specimen, layout: Layout, linking: Linking) -> 
       links.overlaps(outlines, 2, linking),
       outlines,
       result.cells,
+      linking.rulings,
     )
   }
 
   grid = layout.grid(specimen.image)
   overlaps = links.overlaps(specimen.outlines, review.reach, linking)
-  cells = links.cells(specimen.outlines, overlaps)
+  cells = links.cells(specimen.outlines, overlaps, linking.rulings)
   prove every cell in cells {
     cell.runs.size > 0 and every run in cell.runs { specimen.image.holds(run) }
   }
@@ -78,7 +86,7 @@ pub fn Census.new(take specimen: Specimen, layout: Layout, linking: Linking) -> 
   }
 
   totals = tally.tally(grid, cells)
-  ambiguities = review.ambiguities(specimen.outlines, overlaps, cells)
+  ambiguities = review.ambiguities(specimen.outlines, overlaps, cells, linking.rulings)
   Census { specimen, grid, cells, totals, ambiguities }
 }
 

@@ -6,7 +6,10 @@ import random
 import ./axis { Length }
 import ./frame { Span, Volume }
 import ./layout { Layout, Spacing }
+import ./links { Linking }
 import ./pixels { Point }
+import ./rulings { Rulings }
+import ./sketches { shared_pixels }
 import ./specimen { Image, Outline }
 
 pub const image = Image { width: 48, height: 36, slices: 9, pixel_um: 2.0, slice_um: 3.0 }
@@ -80,6 +83,22 @@ pub fn Crowd.outlines(self) -> List<Outline> {
     slice: tracing.slice,
     runs: pixels.fill(tracing.slice, tracing.points),
   })
+}
+
+// Rules on a fifth of the pairs that overlap, in whatever slices, and on a few that don't. Some of
+// the cuts may not hold.
+pub fn Crowd.linking(self, seed: Int) -> Linking {
+  outlines = @outlines()
+  var rng = random.stream(seed, 1), rulings = Rulings()
+  for i, upper in outlines {
+    for j in i + 1..outlines.size {
+      if rng.chance(0.003) or (rng.chance(0.2) and shared_pixels(upper, outlines[j]) > 0) {
+        rulings[(i, j)] = if rng.chance(0.4) { :join } else { :cut }
+      }
+    }
+  }
+
+  Linking { min_overlap: if rng.chance(0.3) { 0 } else { rng.between(0, 100) }, rulings }
 }
 
 // The crowd as an input file, with its outlines out of order.

@@ -11,6 +11,7 @@ pub fn doubtful_pairs(outlines: [Outline], linking: Linking) -> List<(Int, Int, 
   var pairs = List<(Int, Int, List<Doubt>)>()
   for i in 0..outlines.size {
     for j in i + 1..outlines.size {
+      if linking.rulings.has((i, j)) { continue }
       doubts = doubts_about(i, j, outlines, linking, labels[i] != labels[j])
       if not doubts.is_empty() { pairs.push((i, j, doubts)) }
     }

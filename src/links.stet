@@ -1,13 +1,14 @@
-// Links overlapping outlines in adjacent slices into cells.
+// Makes cells of the outlines that are linked between adjacent slices, or joined by a ruling.
 import graph
 import ./pixels { Coordinate, Run }
+import ./rulings { Rulings, are_about }
 import ./specimen { Outline, is_sorted_by_slice }
 import ./sweep { share_a_pixel }
 
 pub type Percent = Int where 0 <= it <= 100
 
 // What the user asked of links. `min_overlap` is how much of the smaller outline a link needs.
-pub data Linking { min_overlap: Percent = 0 }
+pub data Linking { min_overlap: Percent = 0, rulings: Rulings = Rulings() }
 
 // Outlines are given by their indexes, and `upper` is the smaller.
 pub data Overlap { upper: Size, lower: Size, slices_apart: Int, shared_pixels: Size, is_link: Bool }
@@ -53,15 +54,18 @@ pub spec fn has_no_pair_twice(found: [Overlap]) -> Bool {
 pub spec fn Linking.calls_for_link(self, overlap: Overlap, outlines: [Outline]) -> Bool {
   upper = outlines.get(overlap.upper) else return false
   lower = outlines.get(overlap.lower) else return false
-  lower.slice == upper.slice + 1
-    and 100 * overlap.shared_pixels >= @min_overlap * min(pixel_count(upper), pixel_count(lower))
+  ruling = @rulings.get((overlap.upper, overlap.lower))
+  shares_enough =
+    100 * overlap.shared_pixels >= @min_overlap * min(pixel_count(upper), pixel_count(lower))
+  lower.slice == upper.slice + 1 and ruling != :cut and (ruling == :join or shares_enough)
 }
 
 pub spec fn pixel_count(outline: Outline) -> Int {
   outline.runs.sum(run => run.right - run.left + 1)
 }
 
-fn Linking.accepts(self, shared_pixels: Size, smaller_area: Int) -> Bool {
+fn Linking.accepts(self, pair: (Size, Size), shared_pixels: Size, smaller_area: Int) -> Bool {
+  if @rulings.get(pair) is some(ruling) { return ruling is :join }
   100 * shared_pixels >= @min_overlap * smaller_area
 }
 
@@ -77,7 +81,7 @@ pub fn overlaps(
   claim every overlap in result { overlap.is_link == linking.calls_for_link(overlap, outlines) }
 
   // By default, any shared pixel links adjacent slices.
-  claim if linking.min_overlap == 0 {
+  claim if linking.min_overlap == 0 and linking.rulings.is_empty() {
     every overlap in result { overlap.is_link == (overlap.slices_apart == 1) }
   }
 
@@ -107,8 +111,8 @@ pub fn overlaps(
       }
 
       slices_apart = outlines[lower].slice - slice
-      is_link =
-        slices_apart == 1 and linking.accepts(shared_pixels, min(areas[upper], areas[lower]))
+      is_link = slices_apart == 1
+        and linking.accepts((upper, lower), shared_pixels, min(areas[upper], areas[lower]))
       found.push(Overlap { upper, lower, slices_apart, shared_pixels, is_link })
     }
 
@@ -118,10 +122,15 @@ pub fn overlaps(
   found.sorted_by(overlap => (overlap.upper, overlap.lower))
 }
 
-// Two outlines are in the same cell just when a chain of links connects them.
-pub spec fn are_cells_of(cells: [Cell], outlines: [Outline], found: [Overlap]) -> Bool {
+// Two outlines are in the same cell just when a chain of links and joins connects them.
+pub spec fn are_cells_of(
+  cells: [Cell],
+  outlines: [Outline],
+  found: [Overlap],
+  rulings: Rulings,
+) -> Bool {
   is_partition(cells, outlines) and every cell in cells {
-    cuts_no_link(cell.outlines, found) and cell.is_connected(found)
+    breaks_no_chain(cell.outlines, found, rulings) and cell.is_connected(found, rulings)
   }
 }
 
@@ -145,17 +154,20 @@ spec fn runs_at(outlines: [Outline], index: Size) -> List<Run> {
   if index < outlines.size { outlines[index].runs } else { [] }
 }
 
-// Whether linked outlines are both in the group, or both outside it.
-pub spec fn cuts_no_link(group: [Size], found: [Overlap]) -> Bool {
-  every overlap in found {
+// Whether outlines that are linked or joined are both in the group, or both outside it.
+pub spec fn breaks_no_chain(group: [Size], found: [Overlap], rulings: Rulings) -> Bool {
+  (every overlap in found {
     if overlap.is_link { group.has(overlap.upper) == group.has(overlap.lower) }
-  }
+  })
+    and every pair, ruling in rulings {
+      if ruling is :join { group.has(pair.0) == group.has(pair.1) }
+    }
 }
 
-// Whether links hold the cell together, so that any way of dividing it would cut one.
-pub spec fn Cell.is_connected(self, found: [Overlap]) -> Bool {
+// Whether links and joins hold the cell together, so that any way of dividing it would break one.
+pub spec fn Cell.is_connected(self, found: [Overlap], rulings: Rulings) -> Bool {
   every group: List<Size> {
-    if cuts_no_link(group, found) {
+    if breaks_no_chain(group, found, rulings) {
       every a in @outlines {
         every b in @outlines { group.has(a) == group.has(b) }
       }
@@ -163,48 +175,52 @@ pub spec fn Cell.is_connected(self, found: [Overlap]) -> Bool {
   }
 }
 
-// Returns the cells in the order of their first outlines.
-pub fn cells(outlines: [Outline], found: [Overlap]) -> List<Cell> {
-  proved require every overlap in found { overlap.upper <= overlap.lower < outlines.size }
-  claim are_cells_of(result, outlines, found)
+// Returns the pairs that are linked or joined.
+pub fn bonds(found: [Overlap], rulings: Rulings) -> List<(Size, Size)> {
+  found.filter(overlap => overlap.is_link).map(overlap => (overlap.upper, overlap.lower))
+    + rulings.filter_map((pair, ruling) => if ruling is :join { pair } else { none })
+}
 
-  grouped(outlines, roots(outlines, found))
+// Returns the cells in the order of their first outlines.
+pub fn cells(outlines: [Outline], found: [Overlap], rulings: Rulings = Rulings()) -> List<Cell> {
+  proved require every overlap in found { overlap.upper <= overlap.lower < outlines.size }
+  proved require are_about(rulings, outlines)
+  claim are_cells_of(result, outlines, found, rulings)
+
+  grouped(outlines, roots(outlines.size, bonds(found, rulings)))
 }
 
 // Labels each outline with the first outline of its cell.
-fn roots(outlines: [Outline], found: [Overlap]) -> List<Size> {
-  proved require every overlap in found { overlap.upper <= overlap.lower < outlines.size }
-  claim result.size == outlines.size
-  claim every overlap in found {
-    if overlap.is_link { result[overlap.upper] == result[overlap.lower] }
-  }
-
+fn roots(count: Size, pairs: [(Size, Size)]) -> List<Size> {
+  proved require every pair in pairs { pair.0 < count and pair.1 < count }
+  claim result.size == count
+  claim every pair in pairs { result[pair.0] == result[pair.1] }
   claim every group: List<Size> {
-    if cuts_no_link(group, found) {
+    if divides_no_pair(group, pairs) {
       every index, root in result { group.has(index) == group.has(root) }
     }
   }
 
   var linked = graph.UnionFind()
-  for done, overlap in found {
-    invariant every link in found[..done] {
-      if link.is_link {
-        linked.smallest_in_set(link.upper) == linked.smallest_in_set(link.lower)
-      }
+  for done, (upper, lower) in pairs {
+    invariant every pair in pairs[..done] {
+      linked.smallest_in_set(pair.0) == linked.smallest_in_set(pair.1)
     }
 
     invariant every group: List<Size> {
-      if cuts_no_link(group, found) {
-        every index in 0..outlines.size {
-          group.has(index) == group.has(linked.smallest_in_set(index))
-        }
+      if divides_no_pair(group, pairs) {
+        every index in 0..count { group.has(index) == group.has(linked.smallest_in_set(index)) }
       }
     }
 
-    if overlap.is_link { _ = linked.union(overlap.upper, overlap.lower) }
+    _ = linked.union(upper, lower)
   }
 
-  linked.labels(outlines.size)
+  linked.labels(count)
+}
+
+spec fn divides_no_pair(group: [Size], pairs: [(Size, Size)]) -> Bool {
+  every pair in pairs { group.has(pair.0) == group.has(pair.1) }
 }
 
 // Makes a cell of the outlines that have each label.

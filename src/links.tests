@@ -2,7 +2,7 @@ import ./crowds { Crowd }
 import ./sketches { Sketch, is_linked, model_labels, outlines_of, rectangle, shared_pixels }
 
 fn groups(outlines: [Outline], linking: Linking = Linking {}) -> List<List<Size>> {
-  cells(outlines, overlaps(outlines, 2, linking)).map(cell => cell.outlines)
+  cells(outlines, overlaps(outlines, 2, linking), linking.rulings).map(cell => cell.outlines)
 }
 
 test "one shared pixel links adjacent slices, and lying side by side doesn't" {
@@ -30,6 +30,16 @@ test "a link needs its share of the smaller outline, with no rounding" {
     == [[0, 1]]
 }
 
+test "a join makes one cell of any two outlines, and a cut removes a link" {
+  top = rectangle("a", 1, (0, 0), (3, 3))
+  joined = Linking { min_overlap: 100, rulings: Map.of_pairs([((0, 1), :join)]) }
+  expect groups([top, rectangle("b", each(1, 2, 3, 9), (each(3, 5), 0), (9, 9))], joined)
+    == [[0, 1]]
+
+  cut = Linking { rulings: Map.of_pairs([((0, 1), :cut)]) }
+  expect groups([top, rectangle("b", 2, (0, 0), (3, 3))], cut) == [[0], [1]]
+}
+
 test "overlaps match a comparison of every pair" (sketches: List<Sketch>) {
   check_overlaps(outlines_of(sketches))
 }
@@ -53,6 +63,13 @@ test "links and cells match the models, whatever overlap is needed" (
   check_cells(outlines, Linking { min_overlap })
 }
 
+test "links and cells match the models, whatever the rulings" (seed: Int) {
+  crowd = Crowd(seed)
+  linking = crowd.linking(seed)
+  check_overlaps(crowd.outlines(), linking)
+  check_cells(crowd.outlines(), linking)
+}
+
 fn check_overlaps(outlines: [Outline], linking: Linking = Linking {}) {
   var expected = List<Overlap>()
   for upper in 0..outlines.size {
@@ -72,7 +89,7 @@ fn check_overlaps(outlines: [Outline], linking: Linking = Linking {}) {
 
 fn check_cells(outlines: [Outline], linking: Linking = Linking {}) {
   labels = model_labels(outlines, linking)
-  found = cells(outlines, overlaps(outlines, 2, linking))
+  found = cells(outlines, overlaps(outlines, 2, linking), linking.rulings)
   expect found.sum(cell => cell.outlines.size) == outlines.size
   expect found.map(cell => cell.outlines[0]).is_sorted()
   for cell in found {

@@ -1,6 +1,7 @@
 // Finds the overlaps where linking, or not linking, may have changed the count.
 import ./links { Cell, Overlap, pixel_count }
 import ./pixels
+import ./rulings { Rulings }
 import ./specimen { Outline }
 
 // How many slices apart two outlines can be and still be compared, which allows for one missed
@@ -57,31 +58,42 @@ spec fn are_one_cell(cells: [Cell], a: Size, b: Size) -> Bool {
   any cell in cells { cell.outlines.has(a) and cell.outlines.has(b) }
 }
 
-// Whether just the doubtful overlaps are listed, each with just the doubts that are true of it.
+// Whether just the doubtful overlaps that have no ruling are listed, each with just the doubts that
+// are true of it.
 pub spec fn lists_doubts(
   listed: [Ambiguity],
   overlaps: [Overlap],
   outlines: [Outline],
   cells: [Cell],
+  rulings: Rulings,
 ) -> Bool {
   (every entry in listed {
-    overlaps.has(entry.overlap) and entry.doubts.size > 0 and every doubt: Doubt {
-      entry.doubts.has(doubt) == doubt.is_true_of(entry.overlap, overlaps, outlines, cells)
-    }
+    overlaps.has(entry.overlap)
+      and not rulings.has((entry.overlap.upper, entry.overlap.lower))
+      and entry.doubts.size > 0
+      and every doubt: Doubt {
+        entry.doubts.has(doubt) == doubt.is_true_of(entry.overlap, overlaps, outlines, cells)
+      }
   })
     and every overlap in overlaps {
       every doubt: Doubt {
-        if doubt.is_true_of(overlap, overlaps, outlines, cells) {
+        if doubt.is_true_of(overlap, overlaps, outlines, cells)
+            and not rulings.has((overlap.upper, overlap.lower)) {
           any entry in listed { entry.overlap == overlap }
         }
       }
     }
 }
 
-pub fn ambiguities(outlines: [Outline], overlaps: [Overlap], cells: [Cell]) -> List<Ambiguity> {
+pub fn ambiguities(
+  outlines: [Outline],
+  overlaps: [Overlap],
+  cells: [Cell],
+  rulings: Rulings,
+) -> List<Ambiguity> {
   proved require links.lists_overlaps(overlaps, outlines, reach)
   proved require links.has_no_pair_twice(overlaps), links.is_partition(cells, outlines)
-  claim lists_doubts(result, overlaps, outlines, cells)
+  claim lists_doubts(result, overlaps, outlines, cells, rulings)
 
   standings = standings_of(outlines, overlaps, cells)
   prove every overlap in overlaps {
@@ -99,6 +111,7 @@ pub fn ambiguities(outlines: [Outline], overlaps: [Overlap], cells: [Cell]) -> L
   }
 
   overlaps.filter_map(overlap => {
+    if rulings.has((overlap.upper, overlap.lower)) { return none }
     upper = standings[overlap.upper]
     lower = standings[overlap.lower]
     doubts = Doubt.all.filter(doubt => doubt.applies(overlap, upper, lower))

@@ -3,11 +3,12 @@ import ./crowds { Crowd }
 import ./doubt_model { doubtful_pairs }
 import ./links { Linking, Percent }
 import ./pixels { Coordinate }
+import ./rulings { Ruling }
 import ./sketches { Sketch, outlines_of, rectangle, shared_pixels }
 
 fn find(outlines: [Outline], linking: Linking = Linking {}) -> List<Ambiguity> {
   overlaps = links.overlaps(outlines, reach, linking)
-  ambiguities(outlines, overlaps, links.cells(outlines, overlaps))
+  ambiguities(outlines, overlaps, links.cells(outlines, overlaps, linking.rulings), linking.rulings)
 }
 
 fn listed(outlines: [Outline], linking: Linking = Linking {}) -> Text {
@@ -73,6 +74,29 @@ test "too little overlap is listed where one cell ends and another begins" {
   expect listed([bar("a", 1, 0, 3), bar("b", 1, 5, 6), bar("c", 2, 3, 6)], half) == ""
 }
 
+fn ruled(upper: Size, lower: Size, ruling: Ruling, min_overlap: Percent = 0) -> Linking {
+  Linking { min_overlap, rulings: Map.of_pairs([((upper, lower), ruling)]) }
+}
+
+test "a pair with a ruling is never listed" {
+  pair = [bar("a", 1, 0, 3), each(bar("b", 1, 0, 3), bar("b", 2, 3, 9), bar("b", 3, 0, 3))]
+  min_overlap = each(0, 50)
+  expect listed(pair, Linking { min_overlap }) != ""
+  expect listed(pair, ruled(0, 1, each(Ruling.all), min_overlap)) == ""
+}
+
+test "cutting one arm of a fork clears the other, and joining it doesn't" {
+  fork = [bar("a", 1, 0, 9), bar("b", 2, 0, 3), bar("c", 2, 9, 12)]
+  expect listed(fork, ruled(0, 2, :cut)) == ""
+  expect listed(fork, ruled(0, 2, :join, each(0, 50))) == "ab split"
+}
+
+test "a join that isn't a link makes no branch, and leaves its ends loose" {
+  expect listed([bar("a", 1, 0, 3), bar("b", 2, 0, 3), bar("c", 2, 8, 9)], ruled(0, 2, :join)) == ""
+  expect listed([bar("a", 1, 0, 9), bar("b", 3, 0, 3), bar("c", 3, 8, 9)], ruled(0, 1, :join))
+    == "ac gap"
+}
+
 fn check_doubts(outlines: [Outline], linking: Linking = Linking {}) {
   expect find(outlines, linking)
       .map(found => (Int(found.overlap.upper), Int(found.overlap.lower), found.doubts))
@@ -87,6 +111,11 @@ test "a crowd's doubts match the model too" (seed: Int) { check_doubts(Crowd(see
 
 test "doubts match the model, whatever overlap is needed" (seed: Int, min_overlap: Percent) {
   check_doubts(Crowd(seed).outlines(), Linking { min_overlap })
+}
+
+test "doubts match the model, whatever the rulings" (seed: Int) {
+  crowd = Crowd(seed)
+  check_doubts(crowd.outlines(), crowd.linking(seed))
 }
 
 test "crowds raise every doubt" {
