@@ -1,4 +1,5 @@
 // Everything that's found out about one specimen under one layout.
+import ./cuts
 import ./frame { counts }
 import ./grid { Grid, Place }
 import ./layout { Layout }
@@ -20,19 +21,23 @@ pub type Census {
 
 pub fn Census.new(take specimen: Specimen, layout: Layout, linking: Linking) -> Census {
   proved require rulings.are_about(linking.rulings, specimen.outlines)
-  claim succeeds == layout.fits((old specimen).image)
+  spec found = links.overlaps((old specimen).outlines, 2, linking)
+  spec cuts_hold = not cuts.are_contradicted(found, linking.rulings)
+  claim succeeds == (layout.fits((old specimen).image) and cuts_hold)
 
   // The frames are those that were asked for, and the cells are those of the specimen.
   claim if succeeds {
     outlines = result.specimen.outlines
     identical(result.specimen, old specimen)
       and layout.describes(result.grid, result.specimen.image)
-      and links.are_cells_of(
-        result.cells,
-        outlines,
-        links.overlaps(outlines, 2, linking),
-        linking.rulings,
-      )
+      and links.are_cells_of(result.cells, outlines, found, linking.rulings)
+  }
+
+  // No ruling is contradicted.
+  claim if succeeds {
+    every pair, ruling in linking.rulings {
+      links.are_one_cell(result.cells, pair.0, pair.1) == (ruling is :join)
+    }
   }
 
   // Each volume's total is the number of cells that the counting rule gives it.
@@ -50,27 +55,22 @@ pub fn Census.new(take specimen: Specimen, layout: Layout, linking: Linking) -> 
   }
 
   // A tiling counts every cell.
-  claim if layout.tiles_everything() {
+  claim if layout.tiles_everything() and cuts_hold {
     succeeds and result.totals.values().sum() == result.cells.size and every cell in result.cells {
       any place: Place { is_counted_at(result.grid, place, cell) }
     }
   }
 
-  // Every doubt about outlines that overlap within two slices is listed.
+  // Every doubt about outlines that overlap within two slices is listed, unless they have a ruling.
   claim if succeeds {
     outlines = result.specimen.outlines
-    review.lists_doubts(
-      result.ambiguities,
-      links.overlaps(outlines, 2, linking),
-      outlines,
-      result.cells,
-      linking.rulings,
-    )
+    review.lists_doubts(result.ambiguities, found, outlines, result.cells, linking.rulings)
   }
 
   grid = layout.grid(specimen.image)
   overlaps = links.overlaps(specimen.outlines, review.reach, linking)
   cells = links.cells(specimen.outlines, overlaps, linking.rulings)
+  cuts.check(specimen.outlines, overlaps, linking.rulings, cells)
   prove every cell in cells {
     cell.runs.size > 0 and every run in cell.runs { specimen.image.holds(run) }
   }

@@ -164,14 +164,16 @@ pub spec fn breaks_no_chain(group: [Size], found: [Overlap], rulings: Rulings) -
     }
 }
 
-// Whether links and joins hold the cell together, so that any way of dividing it would break one.
-pub spec fn Cell.is_connected(self, found: [Overlap], rulings: Rulings) -> Bool {
+// Whether a chain of links and joins connects the outlines, so that parting them would break one.
+pub spec fn are_chained(a: Size, b: Size, found: [Overlap], rulings: Rulings) -> Bool {
   every group: List<Size> {
-    if breaks_no_chain(group, found, rulings) {
-      every a in @outlines {
-        every b in @outlines { group.has(a) == group.has(b) }
-      }
-    }
+    if breaks_no_chain(group, found, rulings) { group.has(a) == group.has(b) }
+  }
+}
+
+pub spec fn Cell.is_connected(self, found: [Overlap], rulings: Rulings) -> Bool {
+  every a in @outlines {
+    every b in @outlines { are_chained(a, b, found, rulings) }
   }
 }
 
@@ -247,4 +249,30 @@ fn grouped(outlines: [Outline], labels: [Size]) -> List<Cell> {
 
 spec fn Cell.has_all_labeled(self, root: Size, labels: [Size], end: Int) -> Bool {
   every index in 0..min(end, labels.size) { @outlines.has(index) == (labels[index] == root) }
+}
+
+pub spec fn are_one_cell(cells: [Cell], a: Size, b: Size) -> Bool {
+  any cell in cells { cell.outlines.has(a) and cell.outlines.has(b) }
+}
+
+// Returns the index of each outline's cell.
+pub fn cell_indexes(outlines: [Outline], cells: [Cell]) -> List<Size> {
+  proved require is_partition(cells, outlines)
+  claim result.size == outlines.size
+  claim every i, home in result {
+    home < cells.size and every k, cell in cells { cell.outlines.has(i) == (home == k) }
+  }
+
+  var indexes = List.filled(outlines.size, Size(0))
+  for index, cell in cells {
+    invariant every i, home in indexes {
+      every k in 0..index {
+        if cells[k].outlines.has(i) { home == k }
+      }
+    }
+
+    for outline in cell.outlines { indexes[outline] = index }
+  }
+
+  indexes
 }

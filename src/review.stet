@@ -1,5 +1,5 @@
 // Finds the overlaps where linking, or not linking, may have changed the count.
-import ./links { Cell, Overlap, pixel_count }
+import ./links { Cell, Overlap, are_one_cell, pixel_count }
 import ./pixels
 import ./rulings { Rulings }
 import ./specimen { Outline }
@@ -20,7 +20,7 @@ pub table Doubt | text: Str {
 pub data Ambiguity { overlap: Overlap, doubts: List<Doubt> }
 
 // What one outline's links make of it.
-type Standing { area: Int, cell: Int = 0, links_up: Int = 0, links_down: Int = 0 }
+type Standing { area: Int, cell: Int, links_up: Int = 0, links_down: Int = 0 }
 
 // What each doubt means. It believes the overlap's `shared_pixels`.
 spec fn Doubt.is_true_of(
@@ -52,10 +52,6 @@ spec fn Doubt.is_true_of(
     :duplicate => lower.slice == upper.slice and are_two_cells and shares_half
     :shortfall => lower.slice == upper.slice + 1 and are_two_cells and are_loose_ends
   }
-}
-
-spec fn are_one_cell(cells: [Cell], a: Size, b: Size) -> Bool {
-  any cell in cells { cell.outlines.has(a) and cell.outlines.has(b) }
 }
 
 // Whether just the doubtful overlaps that have no ruling are listed, each with just the doubts that
@@ -163,22 +159,11 @@ fn standings_of(outlines: [Outline], overlaps: [Overlap], cells: [Cell]) -> List
       and every k, cell in cells { cell.outlines.has(i) == (standing.cell == k) }
   }
 
-  var standings = outlines.map(outline => Standing { area: pixels.area(outline.runs) })
-  for index, cell in cells {
-    invariant every i, standing in standings {
-      standing.area == pixel_count(outlines[i])
-        and standing.links_down == 0
-        and standing.links_up == 0
-    }
-
-    invariant every i, standing in standings {
-      every k in 0..index {
-        if cells[k].outlines.has(i) { standing.cell == k }
-      }
-    }
-
-    for outline in cell.outlines { standings[outline].cell = index }
-  }
+  cell_of = links.cell_indexes(outlines, cells)
+  var standings = List.filled_by(outlines.size, i => Standing {
+    area: pixels.area(outlines[i].runs),
+    cell: cell_of[i],
+  })
 
   for done, overlap in overlaps {
     invariant every i, standing in standings {

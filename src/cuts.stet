@@ -1,0 +1,39 @@
+// Refuses a cut whose outlines are still one cell, and says what holds them together.
+import graph
+import ./links { Cell, Overlap, are_one_cell }
+import ./rulings { Rulings, are_about }
+import ./specimen { Invalid, Outline }
+
+// Whether a chain of links and joins connects two outlines that are cut.
+pub spec fn are_contradicted(found: [Overlap], rulings: Rulings) -> Bool {
+  any pair, ruling in rulings {
+    ruling is :cut and links.are_chained(pair.0, pair.1, found, rulings)
+  }
+}
+
+pub fn check(outlines: [Outline], found: [Overlap], rulings: Rulings, cells: [Cell]) {
+  proved require are_about(rulings, outlines), links.are_cells_of(cells, outlines, found, rulings)
+  claim fails == are_contradicted(found, rulings)
+  claim if succeeds {
+    every pair, ruling in rulings {
+      if ruling is :cut { not are_one_cell(cells, pair.0, pair.1) }
+    }
+  }
+
+  cell_of = links.cell_indexes(outlines, cells)
+  broken = rulings.filter_map((pair, ruling) => {
+    if ruling is :cut and cell_of[pair.0] == cell_of[pair.1] { pair } else { none }
+  })
+
+  (first, second) = broken.min() else return
+  chain = shortest_chain(outlines.size, links.bonds(found, rulings), first, second)
+  names = chain.map(index => outlines[index].name())
+  cut = "{outlines[first].name()} and {outlines[second].name()}"
+  fail Invalid { message: "rulings: {cut} are cut, but are still one cell: {names.join(" - ")}" }
+}
+
+fn shortest_chain(count: Size, bonds: [(Size, Size)], from: Size, to: Size) -> List<Int> {
+  edges: List<(Int, Int)> = bonds.flat_map(((a, b)) => [(Int(a), Int(b)), (Int(b), Int(a))])
+  neighbors = graph.Graph.from_edges(count, edges) else panic("there are under 2^29 links")
+  neighbors.shortest_path(from, outline => outline == to) else panic("they're one cell")
+}
