@@ -5,7 +5,7 @@ import ./grid { Grid, Place }
 import ./layout { Layout }
 import ./links { Cell, Linking }
 import ./review { Ambiguity }
-import ./rulings
+import ./rulings { Rulings, are_about }
 import ./specimen { Specimen }
 import ./tally
 
@@ -13,6 +13,7 @@ import ./tally
 pub type Census {
   pub readonly specimen: Specimen,
   pub readonly grid: Grid,
+  pub readonly rulings: Rulings,
   pub readonly cells: List<Cell>,
   pub readonly totals: Map<Place, Int>,
   pub readonly ambiguities: List<Ambiguity>,
@@ -20,7 +21,7 @@ pub type Census {
   claim every cell in @cells { cell.runs.size > 0 }
 
 pub fn Census.new(take specimen: Specimen, layout: Layout, linking: Linking) -> Census {
-  proved require rulings.are_about(linking.rulings, specimen.outlines)
+  proved require are_about(linking.rulings, specimen.outlines)
   spec found = links.overlaps((old specimen).outlines, 2, linking)
   spec cuts_hold = not cuts.are_contradicted(found, linking.rulings)
   claim succeeds == (layout.fits((old specimen).image) and cuts_hold)
@@ -35,7 +36,7 @@ pub fn Census.new(take specimen: Specimen, layout: Layout, linking: Linking) -> 
 
   // No ruling is contradicted.
   claim if succeeds {
-    every pair, ruling in linking.rulings {
+    identical(result.rulings, linking.rulings) and every pair, ruling in linking.rulings {
       links.are_one_cell(result.cells, pair.0, pair.1) == (ruling is :join)
     }
   }
@@ -87,7 +88,7 @@ pub fn Census.new(take specimen: Specimen, layout: Layout, linking: Linking) -> 
 
   totals = tally.tally(grid, cells)
   ambiguities = review.ambiguities(specimen.outlines, overlaps, cells, linking.rulings)
-  Census { specimen, grid, cells, totals, ambiguities }
+  Census { specimen, grid, rulings: linking.rulings, cells, totals, ambiguities }
 }
 
 spec fn is_counted_at(grid: Grid, place: Place, cell: Cell) -> Bool {

@@ -108,6 +108,21 @@ pub fn Crowd.file(self) -> Text {
   json.encode(File { image, outlines })
 }
 
+// The rulings as a file, with its pairs and their names out of order, and some of them repeated.
+pub fn Crowd.rulings_file(self, rulings: Rulings) -> Text {
+  var lists = Map<Text, List<List<Text>>>(), rng = random.new(0)
+  for (upper, lower), ruling in rulings {
+    for _ in 0..rng.between(1, 2) {
+      var names = [upper, lower].map(index => "{@tracings[index].id}@{@tracings[index].slice}")
+      rng.shuffle(edit names)
+      edit pairs = lists.get_or_insert(ruling.name, [])
+      pairs.insert(rng.between(0, pairs.size), names)
+    }
+  }
+
+  json.encode(lists)
+}
+
 // The options that ask for the crowd's layout.
 pub fn Crowd.options(self) -> Text {
   Layout { across, down, depth } = @layout

@@ -8,6 +8,7 @@ import ./frame { Span }
 import ./layout { Layout, Spacing }
 import ./links { Linking, Percent }
 import ./report
+import ./rulings
 import ./specimen
 
 // Counts traced cells with an unbiased counting frame, so that none is counted twice.
@@ -20,6 +21,7 @@ data Options {
   y: Span?,              // lay frames over only these pixel rows, numbered from 0
   slices: Span?,         // count in only these slices, numbered from 1
   overlap: Percent = 0,  // the percentage of the smaller outline that a link needs
+  rulings: cli.File?,    // pairs of outlines to join or cut, as JSON
 } where step is none or frame is not none, "--step needs --frame"
 
 Options is cli.Cli {
@@ -31,6 +33,7 @@ Options is cli.Cli {
   y as "--y FROM-TO"
   slices as "--slices FROM-TO"
   overlap as "--overlap P"
+  rulings as "--rulings FILE"
 }
 
 data Dimensions { width: Length, height: Length }
@@ -61,7 +64,12 @@ fn Options.layout(self) -> Layout {
 
 fn run(options: Options) -> Text {
   traced = specimen.parse(io.reader_or_stdin(options.file.path()).read_all())
-  report.text(Census(traced, options.layout(), Linking { min_overlap: options.overlap }))
+  var linking = Linking { min_overlap: options.overlap }
+  if options.rulings is some(file) {
+    linking.rulings = rulings.parse(io.reader(file.path()).read_all(), traced.outlines)
+  }
+
+  report.text(Census(traced, options.layout(), linking), lists_rulings: options.rulings is not none)
 }
 
 // Prints the message on standard error, with any control characters escaped, and returns the code.

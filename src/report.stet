@@ -14,11 +14,13 @@ pub table Section | title: Str {
   cells           | "Cells"
   decisions       | "Borderline decisions"
   links           | "Ambiguous links"
+  rulings         | "Rulings"
 }
 
-pub fn text(census: Census) -> Text {
+pub fn text(census: Census, lists_rulings: Bool) -> Text {
   var report = "{summary(census)}\n"
   for section in Section.all {
+    if section is :rulings and not lists_rulings { continue }
     rows = section.rows(census)
     body = if rows.size == 1 { "none\n" } else { unicode.format_table(rows, section.alignments()) }
     report.add("\n{section.title}\n{body}")
@@ -34,6 +36,7 @@ fn Section.rows(self, census: Census) -> List<List<Text>> {
     :cells => cell_rows(census)
     :decisions => decision_rows(census)
     :links => link_rows(census)
+    :rulings => ruling_rows(census)
   }
 }
 
@@ -103,6 +106,17 @@ fn link_rows(census: Census) -> List<List<Text>> {
       if overlap.is_link { "one cell" } else { "two cells" },
       doubts.map(doubt => doubt.text).join("; "),
     ])
+  }
+
+  rows
+}
+
+fn ruling_rows(census: Census) -> List<List<Text>> {
+  var rows: List<List<Text>> = [["first", "second", "ruling"]]
+  outlines = census.specimen.outlines
+  for entry in census.rulings.entry_list().sorted_by(entry => entry.key) {
+    (first, second) = entry.key
+    rows.push([outlines[first].name(), outlines[second].name(), entry.value.name])
   }
 
   rows

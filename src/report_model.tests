@@ -32,6 +32,19 @@ pub fn lines(crowd: Crowd, linking: Linking = Linking {}) -> List<Text> {
     + section("Ambiguous links", "first second shared_pixels treated_as reason", links)
 }
 
+// The section that `--rulings` adds.
+pub fn ruling_lines(outlines: [Outline], linking: Linking) -> List<Text> {
+  var rows = List<Text>()
+  for i, first in outlines {
+    for j, second in outlines {
+      ruling = linking.rulings.get((i, j)) else continue
+      rows.push("{first.name()} {second.name()} {if ruling is :join { "join" } else { "cut" }}")
+    }
+  }
+
+  section("Rulings", "first second ruling", rows)
+}
+
 fn section(title: Str, header: Str, rows: [Text]) -> List<Text> {
   top: List<Text> = ["", title, if rows.is_empty() { "none" } else { header }]
   top + rows
