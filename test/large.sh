@@ -22,9 +22,10 @@ stack() {
 }
 
 # Checks that several tilings of the file `in` each count $1 cells over all their volumes.
+# $2 has any other options.
 expect_count() {
   for layout in "" "--frame 97x61 --depth 3" "--frame 15x15 --depth 1"; do
-    "$PROGRAM" in $layout > out
+    "$PROGRAM" in $layout ${2:-} > out
     counted=$(awk '/^d[0-9]+r/ { sum += $5 } END { print sum }' out)
     [ "$counted" = "$1" ] || { echo "'$layout' counted $counted cells, not $1"; exit 1; }
   done
@@ -38,3 +39,32 @@ grep -qx '80,000 outlines, 30,000 cells, 30,000 counted, 20,000 links to review'
 # Staggered like bricks, the squares all link into one cell that reaches nearly every volume.
 stack 10 0 > in
 expect_count 1
+
+# Prints rulings that $1 each of the first 5,000 squares in slice $2 and the same one in slice $3.
+rulings() {
+  awk -v ruling="$1" -v upper="$2" -v lower="$3" 'BEGIN {
+    printf "\"%s\": [", ruling
+    for (n = 0; n < 5000; n++) printf "%s[\"n%d@%d\", \"n%d@%d\"]", n ? "," : "", n, upper, n, lower
+    print "]"
+  }'
+}
+
+# Each brick shares under a quarter of itself with another, so at 50 percent only joins link them.
+echo "{$(rulings join 1 2), $(rulings cut 2 3)}" > answers
+expect_count 95000 "--overlap 50 --rulings answers"
+[ "$(grep -c ' join$' out) $(grep -c ' cut$' out)" = "5000 5000" ]
+
+# A cut across a column of 100,000 outlines is refused, and the whole chain is printed.
+awk 'BEGIN {
+  print "{\"image\": {\"width\": 1, \"height\": 1, \"slices\": 100000,"
+  print "\"pixel_um\": 1, \"slice_um\": 1}, \"outlines\": ["
+  for (slice = 1; slice <= 100000; slice++)
+    printf "%s{\"id\": \"a\", \"slice\": %d, \"points\": [[0,0]]}\n", (slice > 1 ? "," : ""), slice
+  print "]}"
+}' > in
+echo '{"cut": [["a@1", "a@100000"]]}' > answers
+code=0
+"$PROGRAM" in --rulings answers > out 2> err || code=$?
+[ "$code" = 1 ]
+[ ! -s out ]
+[ "$(sed 's/.*one cell: //' err | tr ' ' '\n' | grep -c @)" = 100000 ]
