@@ -15,12 +15,19 @@ pub fn check(outlines: [Outline], found: [Overlap], rulings: Rulings, cells: [Ce
   proved require are_about(rulings, outlines), links.are_cells_of(cells, outlines, found, rulings)
   claim fails == are_contradicted(found, rulings)
   claim if succeeds {
-    every pair, ruling in rulings {
-      if ruling is :cut { not are_one_cell(cells, pair.0, pair.1) }
-    }
+    every pair, ruling in rulings { are_one_cell(cells, pair.0, pair.1) == (ruling is :join) }
   }
 
   cell_of = links.cell_indexes(outlines, cells)
+  prove every pair, _ in rulings {
+    are_one_cell(cells, pair.0, pair.1) == links.are_chained(pair.0, pair.1, found, rulings)
+      and are_one_cell(cells, pair.0, pair.1) == (cell_of[pair.0] == cell_of[pair.1])
+  } by {
+    // If they're in different cells, the first one's cell parts them and breaks no chain.
+    prove cells[cell_of[pair.0]].outlines.has(pair.0)
+    prove links.breaks_no_chain(cells[cell_of[pair.0]].outlines, found, rulings)
+  }
+
   broken = rulings.filter_map((pair, ruling) => {
     if ruling is :cut and cell_of[pair.0] == cell_of[pair.1] { pair } else { none }
   })

@@ -51,13 +51,17 @@ pub spec fn has_no_pair_twice(found: [Overlap]) -> Bool {
 }
 
 // The linking rule, for outlines that share a pixel. It believes the overlap's `shared_pixels`.
-pub spec fn Linking.calls_for_link(self, overlap: Overlap, outlines: [Outline]) -> Bool {
+spec fn Linking.calls_for_link(self, overlap: Overlap, outlines: [Outline]) -> Bool {
   upper = outlines.get(overlap.upper) else return false
   lower = outlines.get(overlap.lower) else return false
   ruling = @rulings.get((overlap.upper, overlap.lower))
   shares_enough =
     100 * overlap.shared_pixels >= @min_overlap * min(pixel_count(upper), pixel_count(lower))
   lower.slice == upper.slice + 1 and ruling != :cut and (ruling == :join or shares_enough)
+}
+
+pub spec fn Linking.decides(self, found: [Overlap], outlines: [Outline]) -> Bool {
+  every overlap in found { overlap.is_link == @calls_for_link(overlap, outlines) }
 }
 
 pub spec fn pixel_count(outline: Outline) -> Int {
@@ -78,7 +82,7 @@ pub fn overlaps(
   proved require is_sorted_by_slice(outlines)
   claim lists_overlaps(result, outlines, reach)
   claim has_no_pair_twice(result)
-  claim every overlap in result { overlap.is_link == linking.calls_for_link(overlap, outlines) }
+  claim linking.decides(result, outlines)
 
   // By default, any shared pixel links adjacent slices.
   claim if linking.min_overlap == 0 and linking.rulings.is_empty() {
@@ -91,6 +95,7 @@ pub fn overlaps(
     invariant every overlap in found { overlap.is_real(outlines, reach) }
     invariant has_overlaps_before(found, outlines, reach, start)
     invariant has_no_pair_twice(found)
+    invariant linking.decides(found, outlines)
     invariant every overlap in found { overlap.upper < start }
 
     slice = outlines[start].slice
@@ -101,6 +106,7 @@ pub fn overlaps(
       invariant every overlap in found { overlap.is_real(outlines, reach) }
       invariant has_overlaps_before(found, outlines, reach, start)
       invariant has_no_pair_twice(found)
+      invariant linking.decides(found, outlines)
       invariant every overlap in found {
         overlap.upper < next and not _rest.has((overlap.upper, overlap.lower))
       }

@@ -24,15 +24,44 @@ pub fn parse(source: [u8], outlines: [Outline]) -> Rulings {
   cuts = file.cut.map(names => Answer { names: names.sorted(), ruling: :cut })
 
   // They're sorted so that the file's order can't change which fault or chain is reported.
-  resolve((joins + cuts).sorted_by(answer => answer.names[..]), outlines)
+  resolve(
+    (joins + cuts).sorted_by(answer => answer.names[..]),
+    outlines.map(outline => outline.name()),
+  )
 }
 
-fn resolve(answers: [Answer], outlines: [Outline]) -> Rulings {
+spec fn Answer.is_about(self, pair: (Size, Size), names: [Text]) -> Bool {
+  pair.0 < pair.1 < names.size
+    and @names.size == 2
+    and ((@names[0] == names[pair.0] and @names[1] == names[pair.1])
+      or (@names[0] == names[pair.1] and @names[1] == names[pair.0]))
+}
+
+// Whether each answer has become a ruling on the outlines that it names, and nothing else has.
+spec fn match_answers(rulings: Rulings, answers: [Answer], names: [Text]) -> Bool {
+  (every answer in answers {
+    any pair, ruling in rulings { answer.ruling == ruling and answer.is_about(pair, names) }
+  })
+    and every pair, ruling in rulings {
+      any answer in answers { answer.ruling == ruling and answer.is_about(pair, names) }
+    }
+}
+
+// `names` are those of the outlines.
+fn resolve(answers: [Answer], names: [Text]) -> Rulings {
+  claim if succeeds { match_answers(result, answers, names) }
+
   var indexes = Map<Text, Size>()
-  for index, outline in outlines { indexes[outline.name()] = index }
+  for index, name in names {
+    invariant every key, at in indexes { at < names.size and names[at] == key }
+
+    indexes[name] = index
+  }
 
   var rulings = Rulings()
-  for answer in answers {
+  for done, answer in answers {
+    invariant match_answers(rulings, answers[..done], names)
+
     pair = answer.pair(indexes)
     if rulings.get(pair) is some(earlier) and earlier != answer.ruling {
       fail answer.refusal("the pair is both joined and cut")
