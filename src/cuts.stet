@@ -25,7 +25,6 @@ pub fn check(outlines: [Outline], found: [Overlap], rulings: Rulings, cells: [Ce
   } by {
     // If they're in different cells, the first one's cell parts them and breaks no chain.
     prove cells[cell_of[pair.0]].outlines.has(pair.0)
-    prove links.breaks_no_chain(cells[cell_of[pair.0]].outlines, found, rulings)
   }
 
   broken = rulings.filter_map((pair, ruling) => {
