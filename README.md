@@ -52,28 +52,78 @@ nor lies partly beyond the forbidden line in any of the volume's slices.
     ######
          #
 
-Outlines in adjacent slices are one cell if they share a pixel. Such a link is listed for review if
-it's part of a branch, or shares less than half of the smaller outline. Two cells are listed if they
-may be one with a slice missing, or one that was traced twice.
+## Which outlines are one cell
 
-The exit code is 0 for a report, even with links to review, 1 for invalid outlines, 2 for a wrong
-option or an unreadable file, and 3 if output was lost, or 141 if its reader closed the pipe.
+| Option | Meaning | Default |
+|-|-|-|
+| `--overlap P` | the percentage of the smaller outline that a link needs, a whole number from 0 to 100 | 0 |
+| `--rulings FILE` | your own answers, as pairs of outlines to join or cut | none |
+
+Outlines in adjacent slices are linked if they share a pixel, and at least P percent of the smaller
+one's pixels. By default one shared pixel fuses two neighbors, so **for packed tissue, try
+`--overlap 50`.**
+
+A link is listed for review if it's part of a branch, or shares less than half of the smaller outline.
+Two cells are listed if they may be one with a slice missing, one with too little overlap, or one that
+was traced twice. To settle those, go around like this:
+
+1. **Count,** with `tmp/main examples/tissue.json`. It finds 4 cells, and 2 links to review.
+2. **Review** the pairs under `Ambiguous links`, against your images.
+
+       first   second   shared_pixels  treated_as  reason
+       fork@1  left@2   336            one cell    the first overlaps several outlines below
+       fork@1  right@2  336            one cell    the first overlaps several outlines below
+
+3. **Rule.** If `right@2` is a cell of its own, say so in rulings.json:
+
+       {"join": [], "cut": [["fork@1", "right@2"]]}
+
+4. **Count again,** with `tmp/main examples/tissue.json --rulings rulings.json`. Now it finds 5 cells,
+   and nothing to review, since cutting one arm of the fork clears the other. The report ends with
+   your rulings. A ruling can raise a new doubt too, so go around until none is left.
+
+A name is an outline's id, then `@`, then its slice. Either list may be left out, order doesn't matter,
+and a repeat counts once. A pair with a ruling is never listed for review.
+- A **join** makes any two outlines one cell, in whatever slices. If they overlap in adjacent slices,
+  they're also linked, whatever P is.
+- A **cut** says that any two outlines are different cells, and removes their link if they have one.
+  If other links or joins still make them one cell, there's no report. The message gives a shortest
+  such chain, such as `top@2 - left@3 - base@4 - right@3`, so that you can see what else to cut.
+
+Overlap alone can't settle everything:
+- A high P can split a slanted cell, which is then counted as two or more. The break is listed only if
+  the upper outline has no link down, and the lower one has no link up.
+- Two cells that are stacked squarely stay linked, and aren't listed, until you cut them.
+
+## Exit codes and size
+
+The exit code is 0 for a report, even with links to review, 1 for invalid outlines or rulings, 2 for a
+wrong option or an unreadable file, and 3 if output was lost, or 141 if its reader closed the pipe.
+Rulings are invalid if they're malformed, name no outline, pair one with itself, both join and cut a
+pair, or have a cut that doesn't hold.
 
 All the work is done in memory: 100,000 outlines of 24 points took about 3 seconds and 540 MB. However
 small the file, each pixel row of an outline takes about 100 bytes, and each volume about 400.
+On 100,000 outlines, 10,000 rulings added about 0.2 seconds.
 
 ## What's proved, and what's tested
 
-The proofs begin with the points that were read from the JSON and the options that were read from the
-command line. They end with the cells, totals, decisions and doubts that the report is printed from.
-They cover runs that finish, and don't rule out a panic or running out of memory. The main claims
-are on `Census.new`, in src/census.stet, and `borderline`, in src/decisions.stet.
+The proofs begin with the points and rulings that were read from the JSON, and the options that were
+read from the command line. They end with the cells, totals, decisions and doubts that the report is
+printed from. They cover runs that finish, and don't rule out a panic or running out of memory. The
+main claims are on `Census.new`, in src/census.stet, `overlaps`, in src/links.stet, and `borderline`,
+in src/decisions.stet.
 
-Proved, for any outlines and any options:
+Proved, for any outlines, options and rulings:
 - **Outlines.** They're accepted just when they lie inside the image and no slice has an id twice.
   None is lost or added. Each covers its own points, and has pixels only in its slice of the image.
+- **Links.** Outlines are linked just when they overlap in adjacent slices, aren't cut, and are joined
+  or share P percent, given the number of shared pixels that was found. Without the two options, any
+  shared pixel links.
 - **Cells.** Each outline is in exactly one cell, and a cell's pixels are those of its outlines. Two
-  outlines are in the same cell just when a chain of overlaps between adjacent slices joins them.
+  outlines are in the same cell just when a chain of links and joins connects them.
+- **Rulings.** Joined outlines are in one cell, and cut ones never are. Once the rulings are read,
+  they're refused just when a chain still connects a pair that's cut.
 - **Frames.** One starts at every step of the range, with the size asked for, or cut short at the
   range's end. A layout is refused just when a range leaves the image or a step is less than a frame.
 - **Counts.** No cell is counted twice. With no range and no longer step, every cell is counted
@@ -84,21 +134,24 @@ Proved, for any outlines and any options:
 - **Decisions.** A volume gives one for each cell that has a pixel inside it, unless it counts the
   cell with no remark, and the verdict agrees with the count. A rejection's reason is true: the slice
   is the cell's first, or the pixel is the cell's and is on the named part of the line, or beyond it.
-- **Ambiguous links.** Every branch and suspected missing slice is listed. So is every slight link and
+- **Ambiguous links.** A pair with a ruling is never listed. Among the rest, every branch, suspected
+  missing slice and suspected case of too little overlap is listed. So is every slight link and
   suspected second tracing, given the numbers of pixels that were found. Each listed pair has just the
   doubts that apply to it.
 
 Only tested, against plain models:
 - Exactly which pixels an outline covers, between and inside its points.
-- How many pixels an outline has, and how many two of them share.
+- How many pixels an outline has, and how many two of them share, on which `--overlap` depends.
+- That the chain which is given for a cut is real, and a shortest one.
 - When each remark on a counted cell applies, and which reason is given if several are true.
 - That the options reach the right directions, and the printed report: its rows, their order, the
   wording of reasons, volumes and densities. All but its spacing is compared, on generated specimens
-  of about 70 outlines under generated options.
+  of about 70 outlines under generated options and rulings.
 
 Only tested, without a model:
-- Refusing malformed JSON or options, the messages and the exit codes.
+- Refusing malformed JSON, options or rulings, the messages and the exit codes.
+- That the order of rulings, and of their names, changes nothing.
 - That the order of outlines in the file changes nothing, on specimens of up to eight outlines.
-- Stacks of up to 100,000 outlines, through the built program.
+- Stacks of up to 100,000 outlines and 10,000 rulings, through the built program.
 - That a long line takes no more memory to fill than its rows need, and that the time for a tall
   cell's decisions goes by its size.

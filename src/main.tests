@@ -452,3 +452,11 @@ test "a crowd's whole report matches the models, under any overlap and rulings" 
       == report_model.lines(crowd, linking) + report_model.ruling_lines(outlines, linking)
   })
 }
+
+test "the README's round of review ends with nothing to review" with scenarios {
+  answers = `{"join": [], "cut": [["fork@1", "right@2"]]}`
+  with_tool(() => {
+    expect run_with_rulings("", tissue.utf8_lossy(), answers).stdout
+      .starts_with("7 outlines, 5 cells, 5 counted, 0 links to review")
+  })
+}
