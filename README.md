@@ -137,11 +137,13 @@ Proved, for any outlines, options and rulings:
 - **Ambiguous links.** A pair with a ruling is never listed. Among the rest, every branch, suspected
   missing slice and suspected case of too little overlap is listed. So is every slight link and
   suspected second tracing, given the numbers of pixels that were found. Each listed pair has just the
-  doubts that apply to it.
+  doubts that apply to it, judged on the links above.
 
 Only tested, against plain models:
 - Exactly which pixels an outline covers, between and inside its points.
 - How many pixels an outline has, and how many two of them share, on which `--overlap` depends.
+- Reading a valid rulings file: that it's accepted, with its joins as joins and its cuts as cuts, in
+  any order.
 - That the chain which is given for a cut is real, and a shortest one.
 - When each remark on a counted cell applies, and which reason is given if several are true.
 - That the options reach the right directions, and the printed report: its rows, their order, the
@@ -150,7 +152,6 @@ Only tested, against plain models:
 
 Only tested, without a model:
 - Refusing malformed JSON, options or rulings, the messages and the exit codes.
-- That the order of rulings, and of their names, changes nothing.
 - That the order of outlines in the file changes nothing, on specimens of up to eight outlines.
 - Stacks of up to 100,000 outlines and 10,000 rulings, through the built program.
 - That a long line takes no more memory to fill than its rows need, and that the time for a tall
