@@ -1,21 +1,29 @@
 # Notes
 
 ## Open questions about the spec
-None.
+- Should a join keep an outline that's under `--min-pixels`? Leaving it out would contradict the
+  join, which rule 6 forbids, so for now it's kept, and isn't a speck. The other way to keep rule 6
+  is to refuse such a join.
 
 ## Rules that must always hold
-1. No cell is counted twice, whatever `--overlap` and the rulings are.
+1. No cell is counted twice, whatever `--overlap`, `--min-pixels` and the rulings are.
 2. When frames tile the whole specimen, every cell is counted, however curled its outline, and
-   whatever `--overlap` and the rulings are.
+   whatever `--overlap`, `--min-pixels` and the rulings are.
 3. A cell that touches a frame's forbidden line, or its extensions, in any of a volume's slices is
    rejected by that volume.
 4. Outlines are one cell just when a chain of links and joins connects them. A cell is counted at the
    depth where it first appears.
-5. Outlines are linked just when they share a pixel in adjacent slices, aren't cut, and either are
-   joined or share at least `--overlap` percent of the smaller one. By default any shared pixel links.
+5. Outlines are linked just when they share a pixel in adjacent slices, aren't specks, aren't cut, and
+   either are joined or share at least `--overlap` percent of the smaller one. By default any shared
+   pixel links.
 6. No report contradicts a ruling: joined outlines are in one cell, and cut ones never are.
 7. Every borderline decision comes with its reason.
 8. Every ambiguous link is listed for review, unless the pair has a ruling.
+9. Nothing vanishes: every outline in the file is shown exactly once, either among the outlines of a
+   cell or under Specks.
+10. An outline is a speck just when it covers fewer than `--min-pixels` pixels and no join names it. So
+    one of that many pixels or more is never left out, and without the option none is.
+11. A speck makes no cell, adds to no count, and gets no decision and no ambiguous link.
 
 ## Other rules
 - The forbidden line runs through a volume's own slices, and no deeper. So `--depth 1` judges a cell
@@ -37,6 +45,9 @@ None.
 - Doubts are judged on the links that remain after `--overlap` and the rulings. A join of outlines
   that don't overlap in adjacent slices isn't a link, so it neither makes a branch nor ends a search
   for a missing slice.
+- Cells and doubts are judged as if the specks hadn't been traced. A small outline that a join keeps
+  is linked and doubted like any other.
+- A cut may name a speck. It always holds, and is listed under Rulings.
 - A second tracing is suspected where two cells share at least half of the smaller outline in a slice.
 - Ambiguous links are listed for the whole specimen, even outside the frames.
 - The order of outlines in the file changes nothing. Cells are listed by first slice, and then by id.
