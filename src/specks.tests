@@ -1,0 +1,31 @@
+import ./sketches { rectangle }
+
+// These cover 5, 6, 1 and 4 pixels.
+fn specks_under(min_pixels: Length, rulings: Rulings = Rulings()) -> List<Size> {
+  outlines = [
+    Outline { id: "slant", slice: 1, runs: pixels.fill(1, [(0, 0), (4, 4)]) },
+    rectangle("six", 2, (0, 0), (2, 1)),
+    rectangle("dot", 3, (0, 0), (0, 0)),
+    rectangle("four", 4, (0, 0), (1, 1)),
+  ]
+
+  find(outlines, min_pixels, rulings).keys()
+}
+
+test "a speck covers fewer than N pixels, so an outline with exactly N isn't one" {
+  expect specks_under(1) == []
+  expect specks_under(5) == [2, 3]
+  expect specks_under(6) == [0, 2, 3]
+  expect specks_under(7) == [0, 1, 2, 3]
+}
+
+test "a join keeps a small outline, and a cut doesn't" {
+  expect specks_under(6, Map.of_pairs([((1, 2), :join)])) == [0, 3]
+  expect specks_under(6, Map.of_pairs([((0, 3), :join)])) == [2]
+  expect specks_under(6, Map.of_pairs([((0, 3), :cut)])) == [0, 2, 3]
+}
+
+test "the largest N leaves out all that's under it" {
+  outlines = [rectangle("a", 1, (0, 0), (9999, 9999)), rectangle("b", 1, (1, 0), (99_999_999, 0))]
+  expect find(outlines, 100_000_000, Rulings()).keys() == [1]
+}
