@@ -1,4 +1,5 @@
 // Everything that's found out about one specimen under one layout.
+import ./axis { Length }
 import ./cuts
 import ./frame { counts }
 import ./grid { Grid, Place }
@@ -7,6 +8,7 @@ import ./links { Cell, Linking }
 import ./review { Ambiguity }
 import ./rulings { Rulings, are_about }
 import ./specimen { Specimen }
+import ./specks { Specks }
 import ./tally
 
 // Only `Census.new` can make one, so its claims cover whatever is reported.
@@ -14,13 +16,19 @@ pub type Census {
   pub readonly specimen: Specimen,
   pub readonly grid: Grid,
   pub readonly rulings: Rulings,
+  pub readonly specks: Specks,
   pub readonly cells: List<Cell>,
   pub readonly totals: Map<Place, Int>,
   pub readonly ambiguities: List<Ambiguity>,
 }
   claim every cell in @cells { cell.runs.size > 0 }
 
-pub fn Census.new(take specimen: Specimen, layout: Layout, linking: Linking) -> Census {
+pub fn Census.new(
+  take specimen: Specimen,
+  layout: Layout,
+  linking: Linking,
+  min_pixels: Length,
+) -> Census {
   proved require are_about(linking.rulings, specimen.outlines)
   spec found = links.overlaps((old specimen).outlines, 2, linking)
   spec cuts_hold = not cuts.are_contradicted(found, linking.rulings)
@@ -69,9 +77,15 @@ pub fn Census.new(take specimen: Specimen, layout: Layout, linking: Linking) -> 
   }
 
   grid = layout.grid(specimen.image)
-  overlaps = links.overlaps(specimen.outlines, review.reach, linking)
-  cells = links.cells(specimen.outlines, overlaps, linking.rulings)
+  left_out = specks.find(specimen.outlines, min_pixels, linking.rulings)
+  var overlaps = links.overlaps(specimen.outlines, review.reach, linking)
+  overlaps.retain(overlap => not left_out.has(overlap.upper) and not left_out.has(overlap.lower))
+  var cells = links.cells(specimen.outlines, overlaps, linking.rulings)
   cuts.check(specimen.outlines, overlaps, linking.rulings, cells)
+  ambiguities = review.ambiguities(specimen.outlines, overlaps, cells, linking.rulings)
+
+  // A speck has no link and no join, so it's alone in the cell that's dropped.
+  cells.retain(cell => not left_out.has(cell.outlines[0]))
   prove every cell in cells {
     cell.runs.size > 0 and every run in cell.runs { specimen.image.holds(run) }
   }
@@ -87,8 +101,7 @@ pub fn Census.new(take specimen: Specimen, layout: Layout, linking: Linking) -> 
   }
 
   totals = tally.tally(grid, cells)
-  ambiguities = review.ambiguities(specimen.outlines, overlaps, cells, linking.rulings)
-  Census { specimen, grid, rulings: linking.rulings, cells, totals, ambiguities }
+  Census { specimen, grid, rulings: linking.rulings, specks: left_out, cells, totals, ambiguities }
 }
 
 spec fn is_counted_at(grid: Grid, place: Place, cell: Cell) -> Bool {

@@ -22,6 +22,7 @@ data Options {
   slices: Span?,         // count in only these slices, numbered from 1
   overlap: Percent = 0,  // the percentage of the smaller outline that a link needs
   rulings: cli.File?,    // pairs of outlines to join or cut, as JSON
+  min_pixels: Length?,   // leave out, and list, the outlines that cover fewer pixels
 } where step is none or frame is not none, "--step needs --frame"
 
 Options is cli.Cli {
@@ -34,6 +35,7 @@ Options is cli.Cli {
   slices as "--slices FROM-TO"
   overlap as "--overlap P"
   rulings as "--rulings FILE"
+  min_pixels as "--min-pixels N"
 }
 
 data Dimensions { width: Length, height: Length }
@@ -69,7 +71,11 @@ fn run(options: Options) -> Text {
     linking.rulings = rulings.parse(io.reader(file.path()).read_all(), traced.outlines)
   }
 
-  report.text(Census(traced, options.layout(), linking), lists_rulings: options.rulings is not none)
+  report.text(
+    Census(traced, options.layout(), linking, min_pixels: options.min_pixels else 1),
+    lists_specks: options.min_pixels is not none,
+    lists_rulings: options.rulings is not none,
+  )
 }
 
 // Prints the message on standard error, with any control characters escaped, and returns the code.

@@ -460,3 +460,240 @@ test "the README's round of review ends with nothing to review" with scenarios {
       .starts_with("7 outlines, 5 cells, 5 counted, 0 links to review")
   })
 }
+
+fn dot(id: Str, slice: Int, at: (Int, Int)) -> Text { box(id, slice, at, at) }
+
+test "specks make no cell, and are listed by slice and then by id" with scenarios {
+  input = stack_of(5, [
+    box("a", 2, (2, 2), (6, 6)),
+    box("a", 3, (2, 2), (6, 6)),
+    box("z", 2, (12, 12), (13, 13)),
+    dot("dust", 4, (16, 3)),
+    dot("b", 2, (16, 16)),
+  ])
+
+  with_tool(() => {
+    expect run_command("- --min-pixels 5", input: input) == printed("""
+      5 outlines, 1 cell, 1 counted, 0 links to review, 3 specks left out
+
+      Counts per volume
+      volume  x     y     slices  cells   um3  cells_per_mm3
+      d1r1c1  0-19  0-19  1-5         1  2000         500000
+      total                           1  2000         500000
+
+      Cells
+      cell  counted_in  outlines
+      a@2   d1r1c1      a@2 a@3
+
+      Borderline decisions
+      none
+
+      Ambiguous links
+      none
+
+      Specks
+      outline  pixels
+      b@2      1
+      z@2      4
+      dust@4   1
+      """)
+  })
+}
+
+test "an outline is measured by the pixels that it covers, and one with exactly N is kept"
+    with scenarios {
+  input = stack_of(5, [
+    box("six", 2, (2, 2), (4, 3)),
+    box("five", 2, (10, 2), (14, 2)),
+    `{"id": "tri", "slice": 4, "points": [[2, 10], [4, 10], [2, 12]]}`,
+    `{"id": "slant", "slice": 4, "points": [[10, 10], [14, 14]]}`,
+  ])
+
+  with_tool(() => {
+    expect run_command("- --min-pixels 6", input: input) == printed("""
+      4 outlines, 2 cells, 2 counted, 0 links to review, 2 specks left out
+
+      Counts per volume
+      volume  x     y     slices  cells   um3  cells_per_mm3
+      d1r1c1  0-19  0-19  1-5         2  2000        1000000
+      total                           2  2000        1000000
+
+      Cells
+      cell   counted_in  outlines
+      six@2  d1r1c1      six@2
+      tri@4  d1r1c1      tri@4
+
+      Borderline decisions
+      none
+
+      Ambiguous links
+      none
+
+      Specks
+      outline  pixels
+      five@2   5
+      slant@4  5
+      """)
+  })
+}
+
+test "outlines are measured whole, and specks are listed, wherever the frames lie" with scenarios {
+  input = stack_of(5, [
+    box("big", 2, (9, 3), (13, 6)),
+    box("mote", 3, (9, 8), (10, 8)),
+    dot("far", 2, (3, 17)),
+  ])
+
+  with_tool(() => {
+    expect run_command("- --frame 10x10 --y 0-9 --min-pixels 10", input: input) == printed("""
+      3 outlines, 1 cell, 1 counted, 0 links to review, 2 specks left out
+
+      Counts per volume
+      volume  x      y    slices  cells   um3  cells_per_mm3
+      d1r1c1  0-9    0-9  1-5         1   500        2000000
+      d1r1c2  10-19  0-9  1-5         0   500              0
+      total                           1  1000        1000000
+
+      Cells
+      cell   counted_in  outlines
+      big@2  d1r1c1      big@2
+
+      Borderline decisions
+      cell   volume  decision  reason
+      big@2  d1r1c1  counted   reaches the accepting right edge
+      big@2  d1r1c2  rejected  touches the forbidden line's left edge at (9, 3) in slice 2
+
+      Ambiguous links
+      none
+
+      Specks
+      outline  pixels
+      far@2    1
+      mote@3   2
+      """)
+  })
+}
+
+test "specks raise no doubt, and don't add up to a cell" with scenarios {
+  input = stack_of(5, [
+    box("a", 2, (2, 2), (8, 8)),
+    box("a", 3, (2, 2), (6, 6)),
+    dot("inner", 2, (8, 8)),
+    dot("under", 5, (3, 3)),
+    box("p", 2, (12, 12), (13, 13)),
+    box("p", 3, (12, 12), (13, 13)),
+  ])
+
+  with_tool(() => {
+    expect run_command("- --min-pixels 5", input: input) == printed("""
+      6 outlines, 1 cell, 1 counted, 0 links to review, 4 specks left out
+
+      Counts per volume
+      volume  x     y     slices  cells   um3  cells_per_mm3
+      d1r1c1  0-19  0-19  1-5         1  2000         500000
+      total                           1  2000         500000
+
+      Cells
+      cell  counted_in  outlines
+      a@2   d1r1c1      a@2 a@3
+
+      Borderline decisions
+      none
+
+      Ambiguous links
+      none
+
+      Specks
+      outline  pixels
+      inner@2  1
+      p@2      4
+      p@3      4
+      under@5  1
+      """)
+  })
+}
+
+test "--min-pixels 1 leaves nothing out, and says so" with scenarios {
+  with_tool(() => {
+    expect run_command("- --min-pixels 1", input: stack_of(5, [dot("dot", 3, (5, 5))]))
+      == printed("""
+        1 outline, 1 cell, 1 counted, 0 links to review, 0 specks left out
+
+        Counts per volume
+        volume  x     y     slices  cells   um3  cells_per_mm3
+        d1r1c1  0-19  0-19  1-5         1  2000         500000
+        total                           1  2000         500000
+
+        Cells
+        cell   counted_in  outlines
+        dot@3  d1r1c1      dot@3
+
+        Borderline decisions
+        none
+
+        Ambiguous links
+        none
+
+        Specks
+        none
+        """)
+  })
+}
+
+test "Specks comes before Rulings" with scenarios {
+  input = stack_of(5, [
+    box("a", 2, (2, 2), (6, 6)),
+    box("b", 4, (2, 2), (6, 6)),
+    dot("dust", 1, (15, 15)),
+  ])
+
+  answers = `{"join": [["a@2", "b@4"]]}`
+  with_tool(() => {
+    expect run_with_rulings("--overlap 50 --min-pixels 2", input, answers) == printed("""
+      3 outlines, 1 cell, 1 counted, 0 links to review, 1 speck left out
+
+      Counts per volume
+      volume  x     y     slices  cells   um3  cells_per_mm3
+      d1r1c1  0-19  0-19  1-5         1  2000         500000
+      total                           1  2000         500000
+
+      Cells
+      cell  counted_in  outlines
+      a@2   d1r1c1      a@2 b@4
+
+      Borderline decisions
+      none
+
+      Ambiguous links
+      none
+
+      Specks
+      outline  pixels
+      dust@1   1
+
+      Rulings
+      first  second  ruling
+      a@2    b@4     join
+      """)
+  })
+}
+
+test "a speck still has to be a valid outline" with scenarios {
+  input =
+    stack_of(5, [box("a", 2, (2, 2), (6, 6)), each(dot("stray", 2, (25, 3)), dot("a", 2, (9, 9)))])
+  with_tool(() => {
+    ran = run_command("- --min-pixels 5", input: input)
+    expect ran.exit_code == 1 and ran.stdout == "" and ran == run_command("-", input: input)
+  })
+}
+
+test "--min-pixels is a whole number from 1 to 100,000,000" with scenarios {
+  with_tool(() => {
+    expect output_of("--min-pixels 100000000")
+      .starts_with("7 outlines, 0 cells, 0 counted, 0 links to review, 7 specks left out\n")
+    for value in ["0", "100000001", "-1", "5.5", "1e1", "0x10", "1,000", "few", ""] {
+      ran = run_command("tissue.json --min-pixels={value}")
+      expect ran.exit_code == 2 and ran.stdout == "" and ran.stderr.contains("--min-pixels")
+    }
+  })
+}

@@ -4,6 +4,7 @@ import ./census { Census }
 import ./decisions
 import ./frame { Volume }
 import ./grid { Place }
+import ./pixels
 import ./review { Ambiguity }
 import ./specimen { Image }
 
@@ -14,12 +15,14 @@ pub table Section | title: Str {
   cells           | "Cells"
   decisions       | "Borderline decisions"
   links           | "Ambiguous links"
+  specks          | "Specks"
   rulings         | "Rulings"
 }
 
-pub fn text(census: Census, lists_rulings: Bool) -> Text {
-  var report = "{summary(census)}\n"
+pub fn text(census: Census, lists_specks: Bool, lists_rulings: Bool) -> Text {
+  var report = "{summary(census, lists_specks)}\n"
   for section in Section.all {
+    if section is :specks and not lists_specks { continue }
     if section is :rulings and not lists_rulings { continue }
     rows = section.rows(census)
     body = if rows.size == 1 { "none\n" } else { unicode.format_table(rows, section.alignments()) }
@@ -36,6 +39,7 @@ fn Section.rows(self, census: Census) -> List<List<Text>> {
     :cells => cell_rows(census)
     :decisions => decision_rows(census)
     :links => link_rows(census)
+    :specks => speck_rows(census)
     :rulings => ruling_rows(census)
   }
 }
@@ -44,12 +48,17 @@ fn Section.alignments(self) -> List<unicode.Align> {
   if self is :counts { [:left, :left, :left, :left, :right, :right, :right] } else { [] }
 }
 
-fn summary(census: Census) -> Text {
+fn summary(census: Census, lists_specks: Bool) -> Text {
   outlines = census.specimen.outlines.size.with_noun("outline", "outlines")
   cells = census.cells.size.with_noun("cell", "cells")
   links = census.ambiguities.size.with_noun("link", "links")
   counted = census.totals.values().sum().with_commas()
-  "{outlines}, {cells}, {counted} counted, {links} to review"
+  var line = "{outlines}, {cells}, {counted} counted, {links} to review"
+  if lists_specks {
+    line.add(", {census.specks.size.with_noun("speck", "specks")} left out")
+  }
+
+  line
 }
 
 fn count_rows(census: Census) -> List<List<Text>> {
@@ -106,6 +115,16 @@ fn link_rows(census: Census) -> List<List<Text>> {
       if overlap.is_link { "one cell" } else { "two cells" },
       doubts.map(doubt => doubt.text).join("; "),
     ])
+  }
+
+  rows
+}
+
+fn speck_rows(census: Census) -> List<List<Text>> {
+  var rows: List<List<Text>> = [["outline", "pixels"]]
+  for index in census.specks {
+    outline = census.specimen.outlines[index]
+    rows.push([outline.name(), "{pixels.area(outline.runs)}"])
   }
 
   rows
