@@ -697,3 +697,99 @@ test "--min-pixels is a whole number from 1 to 100,000,000" with scenarios {
     }
   })
 }
+
+// A cell that narrows to one pixel in its middle slice.
+fn hourglass() -> Text {
+  stack_of(5, [box("a", 2, (2, 2), (6, 6)), dot("waist", 3, (4, 4)), box("b", 4, (2, 2), (6, 6))])
+}
+
+test "a speck links nothing, and the gap that it leaves is listed" with scenarios {
+  with_tool(() => {
+    report = run_command("- --min-pixels 2", input: hourglass()).stdout
+    expect report.starts_with(
+      "3 outlines, 2 cells, 2 counted, 1 link to review, 1 speck left out\n"
+    )
+    expect report.ends_with("""
+      a@2    b@4     25             two cells   may be one cell with a slice missing
+
+      Specks
+      outline  pixels
+      waist@3  1
+
+      """)
+  })
+}
+
+test "a small outline that a join names is kept, and is linked like any other" with scenarios {
+  with_tool(() => {
+    report =
+      run_with_rulings("--min-pixels 2", hourglass(), `{"join": [["a@2", "waist@3"]]}`).stdout
+    expect report.starts_with(
+      "3 outlines, 1 cell, 1 counted, 0 links to review, 0 specks left out\n"
+    )
+    expect report.contains("a@2   d1r1c1      a@2 waist@3 b@4\n")
+    expect report.ends_with(
+      "Specks\nnone\n\nRulings\nfirst  second   ruling\na@2    waist@3  join\n"
+    )
+  })
+}
+
+test "a cut may name a speck, and no chain runs through one" with scenarios {
+  answers = `{"cut": [["a@2", "b@4"], ["waist@3", "b@4"]]}`
+  across = `{"cut": [["a@2", "b@4"]]}`
+  with_tool(() => {
+    expect run_with_rulings("", hourglass(), across).exit_code == 1
+    expect run_with_rulings("--min-pixels 2", hourglass(), across).exit_code == 0
+    expect run_with_rulings("--min-pixels 2", hourglass(), answers).stdout.ends_with("""
+      Specks
+      outline  pixels
+      waist@3  1
+
+      Rulings
+      first    second  ruling
+      a@2      b@4     cut
+      waist@3  b@4     cut
+
+      """)
+  })
+}
+
+// The words in a section's rows, without its header.
+fn rows_under(title: Str, report: Str) -> List<List<Text>> {
+  lines = report.lines()
+  start = lines.find(title) else panic("the report has this section")
+  below = lines[start + 2..]
+  below[..below.find("") else below.size].map(line => line.words().map(word => "{word}"))
+}
+
+type MinPixels = Int where 1 <= it <= 40
+
+test "a crowd's whole report matches the models, and shows each outline once, without its specks" (
+  seed: Int,
+  min_pixels: MinPixels,
+) with scenarios {
+  crowd = Crowd(seed)
+  outlines = crowd.outlines()
+  var linking = crowd.linking(seed)
+
+  // It keeps just the cuts that hold once the specks are gone.
+  sifted = report_model.sift(outlines, linking, min_pixels)
+  labels = model_labels(sifted.outlines, sifted.linking)
+  cell_of = outlines.map(outline => sifted.outlines.find(outline).map(index => labels[index]))
+  linking.rulings.retain(((a, b), ruling) => {
+    ruling is :join or cell_of[a] is none or cell_of[a] != cell_of[b]
+  })
+
+  options = "{crowd.options()} --overlap {linking.min_overlap} --min-pixels {min_pixels}"
+  with_tool(() => {
+    ran = run_with_rulings(options, crowd.file(), crowd.rulings_file(linking.rulings))
+    expect ran.exit_code == 0 and ran.stderr == ""
+    expect ran.stdout.lines().map(line => line.words().list().join(" "))
+      == report_model.lines(crowd, linking, min_pixels)
+        + report_model.ruling_lines(outlines, linking)
+
+    in_cells = rows_under("Cells", ran.stdout).flat_map(row => row[2..])
+    specks = rows_under("Specks", ran.stdout).map(row => row[0])
+    expect (in_cells + specks).sorted() == outlines.map(outline => outline.name()).sorted()
+  })
+}

@@ -1,4 +1,5 @@
 // The report that the plain models expect for a crowd, with one space between columns.
+import ./axis { Length }
 import ./crowds { Crowd, image }
 import ./decision_model { is_counted, pixels_of }
 import ./decisions { Pixel }
@@ -6,21 +7,52 @@ import ./doubt_model { doubtful_pairs }
 import ./frame { Volume }
 import ./links { Linking }
 import ./review { Doubt }
-import ./sketches { model_labels, shared_pixels }
+import ./sketches { model_labels, pixel_set, shared_pixels }
 import ./specimen { Outline }
 
 data PlainCell { names: List<Text>, pixels: List<Pixel> }
 
-pub fn lines(crowd: Crowd, linking: Linking = Linking {}) -> List<Text> {
-  outlines = crowd.outlines()
+// What's left if the specks are erased from the file, along with the rulings that name them.
+pub data Sifted { outlines: List<Outline>, linking: Linking, specks: List<Outline> }
+
+pub fn sift(outlines: [Outline], linking: Linking, min_pixels: Length) -> Sifted {
+  var kept = List<Size>(), specks = List<Outline>()
+  for index, outline in outlines {
+    is_joined = linking.rulings.any(((a, b), ruling) => ruling is :join and [a, b].has(index))
+    if is_joined or pixel_set(outline.runs).size >= min_pixels {
+      kept.push(index)
+    } else {
+      specks.push(outline)
+    }
+  }
+
+  var renumbered = Linking { min_overlap: linking.min_overlap }
+  for (a, b), ruling in linking.rulings {
+    (some(first), some(second)) = (kept.find(a), kept.find(b)) else continue
+    renumbered.rulings[(first, second)] = ruling
+  }
+
+  Sifted { outlines: kept.map(index => outlines[index]), linking: renumbered, specks }
+}
+
+pub fn lines(crowd: Crowd, asked: Linking = Linking {}, min_pixels: Length? = none) -> List<Text> {
+  Sifted { outlines, linking, specks } = sift(crowd.outlines(), asked, min_pixels else 1)
   volumes = crowd.volumes()
   cells = plain_cells(outlines, linking)
   links = link_lines(outlines, linking)
   counted = cells.count(cell => volumes.any(((_, volume)) => is_counted(volume, cell.pixels)))
-  sizes = "{outlines.size} outlines, {cells.size.with_noun("cell", "cells")}"
-  summary: List<Text> = [
+  sizes = "{crowd.outlines().size} outlines, {cells.size.with_noun("cell", "cells")}"
+  var summary: List<Text> = [
     "{sizes}, {counted} counted, {links.size.with_noun("link", "links")} to review",
   ]
+
+  var speck_section = List<Text>()
+  if min_pixels is not none {
+    summary[0].add(", {specks.size} {if specks.size == 1 { "speck" } else { "specks" }} left out")
+    rows = specks.map(speck => "{speck.name()} {pixel_set(speck.runs).size}")
+    speck_section = section("Specks", "outline pixels", rows)
+  }
+
   summary
     + section(
       "Counts per volume",
@@ -30,6 +62,7 @@ pub fn lines(crowd: Crowd, linking: Linking = Linking {}) -> List<Text> {
     + section("Cells", "cell counted_in outlines", cell_lines(cells, volumes))
     + section("Borderline decisions", "cell volume decision reason", decision_lines(cells, volumes))
     + section("Ambiguous links", "first second shared_pixels treated_as reason", links)
+    + speck_section
 }
 
 // The section that `--rulings` adds.

@@ -54,6 +54,11 @@ echo "{$(rulings join 1 2), $(rulings cut 2 3)}" > answers
 expect_count 95000 "--overlap 50 --rulings answers"
 [ "$(grep -c ' join$' out) $(grep -c ' cut$' out)" = "5000 5000" ]
 
+# Each brick covers 361 pixels. At 362 they're all specks, but for the 10,000 that are joined.
+"$PROGRAM" in --frame 97x61 --depth 3 --overlap 50 --rulings answers --min-pixels 362 > out
+grep -qx '100,000 outlines, 5,000 cells, 5,000 counted, 0 links to review, 90,000 specks left out' out
+[ "$(grep -c '^n[0-9]*@[0-9]*  *361$' out)" = 90000 ]
+
 # A cut across a column of 100,000 outlines is refused, and the whole chain is printed.
 awk 'BEGIN {
   print "{\"image\": {\"width\": 1, \"height\": 1, \"slices\": 100000,"
