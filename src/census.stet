@@ -30,16 +30,43 @@ pub fn Census.new(
   min_pixels: Length,
 ) -> Census {
   proved require are_about(linking.rulings, specimen.outlines)
+  spec too_small = specks.find((old specimen).outlines, min_pixels, linking.rulings)
   spec found = links.overlaps((old specimen).outlines, 2, linking)
+    .filter(overlap => specks.are_clear_of(too_small, overlap))
   spec cuts_hold = not cuts.are_contradicted(found, linking.rulings)
   claim succeeds == (layout.fits((old specimen).image) and cuts_hold)
 
-  // The frames are those that were asked for, and the cells are those of the specimen.
+  // The frames are those that were asked for, and the cells are those of the specimen without its
+  // specks.
   claim if succeeds {
     outlines = result.specimen.outlines
     identical(result.specimen, old specimen)
       and layout.describes(result.grid, result.specimen.image)
-      and links.are_cells_of(result.cells, outlines, found, linking.rulings)
+      and specks.are_specks_of(result.specks, outlines, min_pixels, linking.rulings)
+      and every cell in result.cells {
+        cell.is_made_of(outlines, outlines.size)
+          and links.breaks_no_chain(cell.outlines, found, linking.rulings)
+          and cell.is_connected(found, linking.rulings)
+      }
+  }
+
+  // Nothing vanishes.
+  claim if succeeds {
+    specks.lose_nothing(result.specks, result.cells, result.specimen.outlines)
+  }
+
+  // An outline that's large enough is always in a cell, and by default they all are.
+  claim if succeeds {
+    every index, outline in result.specimen.outlines {
+      if min_pixels == 1 or links.pixel_count(outline) >= min_pixels {
+        any cell in result.cells { cell.outlines.has(index) }
+      }
+    }
+  }
+
+  // No speck is listed for review.
+  claim if succeeds {
+    every entry in result.ambiguities { specks.are_clear_of(result.specks, entry.overlap) }
   }
 
   // No ruling is contradicted.
@@ -70,7 +97,8 @@ pub fn Census.new(
     }
   }
 
-  // Every doubt about outlines that overlap within two slices is listed, unless they have a ruling.
+  // Every doubt about outlines that overlap within two slices is listed, unless they have a ruling
+  // or one is a speck.
   claim if succeeds {
     outlines = result.specimen.outlines
     review.lists_doubts(result.ambiguities, found, outlines, result.cells, linking.rulings)
@@ -80,14 +108,24 @@ pub fn Census.new(
   left_out = specks.find(specimen.outlines, min_pixels, linking.rulings)
   var overlaps = links.overlaps(specimen.outlines, review.reach, linking)
   overlaps.retain(overlap => not left_out.has(overlap.upper) and not left_out.has(overlap.lower))
-  var cells = links.cells(specimen.outlines, overlaps, linking.rulings)
-  cuts.check(specimen.outlines, overlaps, linking.rulings, cells)
-  ambiguities = review.ambiguities(specimen.outlines, overlaps, cells, linking.rulings)
-
-  // A speck has no link and no join, so it's alone in the cell that's dropped.
-  cells.retain(cell => not left_out.has(cell.outlines[0]))
-  prove every cell in cells {
+  prove identical(overlaps, found)
+  groups = links.cells(specimen.outlines, overlaps, linking.rulings)
+  prove every cell in groups {
     cell.runs.size > 0 and every run in cell.runs { specimen.image.holds(run) }
+  }
+
+  cuts.check(specimen.outlines, overlaps, linking.rulings, groups)
+  ambiguities = review.ambiguities(specimen.outlines, overlaps, groups, linking.rulings)
+
+  // A speck has no link and no join, so it's alone in the group that's dropped.
+  proof specks.specks_are_alone(left_out, groups, specimen.outlines, overlaps, linking.rulings)
+  spec with_specks = groups
+  cells = specks.cells_without(left_out, groups)
+  prove review.lists_doubts(ambiguities, overlaps, specimen.outlines, cells, linking.rulings) by {
+    prove every overlap in overlaps {
+      links.are_one_cell(cells, overlap.upper, overlap.lower)
+        == links.are_one_cell(with_specks, overlap.upper, overlap.lower)
+    }
   }
 
   prove if layout.tiles_everything() {

@@ -87,7 +87,7 @@ pub fn ambiguities(
   cells: [Cell],
   rulings: Rulings,
 ) -> List<Ambiguity> {
-  proved require links.lists_overlaps(overlaps, outlines, reach)
+  proved require every overlap in overlaps { overlap.is_real(outlines, reach) }
   proved require links.has_no_pair_twice(overlaps), links.is_partition(cells, outlines)
   claim lists_doubts(result, overlaps, outlines, cells, rulings)
 
