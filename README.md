@@ -95,6 +95,29 @@ Overlap alone can't settle everything:
   the upper outline has no link down, and the lower one has no link up.
 - Two cells that are stacked squarely stay linked, and aren't listed, until you cut them.
 
+## Leaving out specks
+
+Automatic tracing picks up dust, and each speck would be counted as a cell. With `--min-pixels N`, a
+whole number from 1 to 100,000,000, an outline that covers fewer than N pixels is a speck. Each outline
+is measured by itself, and whole, wherever the frames lie. It still has to be valid.
+
+Specks make no cell, add to no count, and get no decision or ambiguous link. The report's first line
+ends with their number, and a section before any rulings lists them, for the whole specimen:
+
+    5 outlines, 1 cell, 1 counted, 0 links to review, 3 specks left out
+    ...
+    Specks
+    outline  pixels
+    b@2      1
+    z@2      4
+    dust@4   1
+
+- **A join keeps the outlines that it names,** however small, so they aren't specks. A cut may name a
+  speck, which stays out.
+- A real cell's small outlines are left out too. If its tip is, it may first appear a slice lower. If
+  its waist is, it's counted as two, and those are listed for review only if they look like one cell
+  with a slice missing. Join the small outline to its neighbor to keep it.
+
 ## Exit codes and size
 
 The exit code is 0 for a report, even with links to review, 1 for invalid outlines or rulings, 2 for a
@@ -109,19 +132,21 @@ On 100,000 outlines, 10,000 rulings added about 0.2 seconds.
 ## What's proved, and what's tested
 
 The proofs begin with the points and rulings that were read from the JSON, and the options that were
-read from the command line. They end with the cells, totals, decisions and doubts that the report is
-printed from. They cover runs that finish, and don't rule out a panic or running out of memory. The
-main claims are on `Census.new`, in src/census.stet, `overlaps`, in src/links.stet, and `borderline`,
-in src/decisions.stet.
+read from the command line. They end with the cells, specks, totals, decisions and doubts that the
+report is printed from. They cover runs that finish, and don't rule out a panic or running out of
+memory. The main claims are on `Census.new`, in src/census.stet, `overlaps`, in src/links.stet, and
+`borderline`, in src/decisions.stet.
 
 Proved, for any outlines, options and rulings:
 - **Outlines.** They're accepted just when they lie inside the image and no slice has an id twice.
   None is lost or added. Each covers its own points, and has pixels only in its slice of the image.
-- **Links.** Outlines are linked just when they overlap in adjacent slices, aren't cut, and are joined
-  or share P percent, given the number of shared pixels that was found. Without the two options, any
-  shared pixel links.
-- **Cells.** Each outline is in exactly one cell, and a cell's pixels are those of its outlines. Two
-  outlines are in the same cell just when a chain of links and joins connects them.
+- **Specks.** An outline is a speck just when it has fewer than N pixels, given the number that was
+  found, and no join names it. With N at 1, as it is without the option, none is.
+- **Links.** Outlines are linked just when they overlap in adjacent slices, aren't specks, aren't cut,
+  and are joined or share P percent, given the number of shared pixels that was found. Without the
+  three options, any shared pixel links.
+- **Cells.** A speck is in no cell, and every other outline is in exactly one. A cell's pixels are those
+  of its outlines. Two outlines are in the same cell just when a chain of links and joins connects them.
 - **Rulings.** Joined outlines are in one cell, and cut ones never are. Once the rulings are read,
   they're refused just when a chain still connects a pair that's cut.
 - **Frames.** One starts at every step of the range, with the size asked for, or cut short at the
@@ -134,21 +159,23 @@ Proved, for any outlines, options and rulings:
 - **Decisions.** A volume gives one for each cell that has a pixel inside it, unless it counts the
   cell with no remark, and the verdict agrees with the count. A rejection's reason is true: the slice
   is the cell's first, or the pixel is the cell's and is on the named part of the line, or beyond it.
-- **Ambiguous links.** A pair with a ruling is never listed. Among the rest, every branch, suspected
-  missing slice and suspected case of too little overlap is listed. So is every slight link and
-  suspected second tracing, given the numbers of pixels that were found. Each listed pair has just the
-  doubts that apply to it, judged on the links above.
+- **Ambiguous links.** A pair with a ruling or a speck is never listed. Among the rest, every branch,
+  suspected missing slice and suspected case of too little overlap is listed. So is every slight link
+  and suspected second tracing, given the numbers of pixels that were found. Each listed pair has just
+  the doubts that apply to it, judged on the links above.
 
 Only tested, against plain models:
 - Exactly which pixels an outline covers, between and inside its points.
-- How many pixels an outline has, and how many two of them share, on which `--overlap` depends.
+- How many pixels an outline has, and how many two of them share, on which `--min-pixels` and
+  `--overlap` depend.
 - Reading a valid rulings file: that it's accepted, with its joins as joins and its cuts as cuts, in
   any order.
 - That the chain which is given for a cut is real, and a shortest one.
 - When each remark on a counted cell applies, and which reason is given if several are true.
 - That the options reach the right directions, and the printed report: its rows, their order, the
   wording of reasons, volumes and densities. All but its spacing is compared, on generated specimens
-  of about 70 outlines under generated options and rulings.
+  of about 70 outlines under generated options and rulings. With `--min-pixels`, that includes that
+  each outline is printed exactly once, in a cell or under Specks.
 
 Only tested, without a model:
 - Refusing malformed JSON, options or rulings, the messages and the exit codes.
