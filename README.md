@@ -131,51 +131,54 @@ On 100,000 outlines, 10,000 rulings added about 0.2 seconds.
 
 ## What's proved, and what's tested
 
-The proofs begin with the points and rulings that were read from the JSON, and the options that were
-read from the command line. They end with the cells, specks, totals, decisions and doubts that the
-report is printed from. They cover runs that finish, and don't rule out a panic or running out of
-memory. The main claims are on `Census.new`, in src/census.stet, `overlaps`, in src/links.stet, and
-`borderline`, in src/decisions.stet.
+The main claims are on `Census.new`, in src/census.stet, `overlaps`, in src/links.stet, and
+`borderline`, in src/decisions.stet. All the proofs have these limits:
+- **A cell here is a group of linked or joined outlines.** No proof says that it's one real cell. A
+  real cell that's split into two groups is counted as two, and isn't always listed for review.
+- **Measuring is only tested:** just which pixels an outline covers, how many those are, and how many
+  two outlines share. The rules below take those as given.
+- **Reading the files and options, and printing the report, are only tested.**
+- They cover runs that finish, and don't rule out a panic or running out of memory.
 
 Proved, for any outlines, options and rulings:
-- **Outlines.** They're accepted just when they lie inside the image and no slice has an id twice.
-  None is lost or added. Each covers its own points, and has pixels only in its slice of the image.
-- **Specks.** An outline is a speck just when it has fewer than N pixels, given the number that was
-  found, and no join names it. With N at 1, as it is without the option, none is.
-- **Links.** Outlines are linked just when they overlap in adjacent slices, aren't specks, aren't cut,
-  and are joined or share P percent, given the number of shared pixels that was found. Without the
-  three options, any shared pixel links.
+- **Outlines.** Well-formed outlines are accepted just when they lie inside the image and no slice has
+  an id twice. None is lost or added. Each covers its own points, and has pixels only in its slice of
+  the image.
+- **Specks.** An outline is a speck just when it has fewer pixels than `--min-pixels` and no join names
+  it. At `--min-pixels 1`, none is.
+- **Links.** Two outlines are linked just when they overlap in adjacent slices, neither is a speck,
+  they aren't cut, and they're either joined or share as much as `--overlap` asks.
 - **Cells.** A speck is in no cell, and every other outline is in exactly one. A cell's pixels are those
   of its outlines. Two outlines are in the same cell just when a chain of links and joins connects them.
-- **Rulings.** Joined outlines are in one cell, and cut ones never are. Once the rulings are read,
-  they're refused just when a chain still connects a pair that's cut.
+- **Rulings.** Joined outlines are in one cell, and cut ones never are. A cut is refused for not
+  holding just when a chain still connects its pair.
 - **Frames.** One starts at every step of the range, with the size asked for, or cut short at the
-  range's end. A layout is refused just when a range leaves the image or a step is less than a frame.
-- **Counts.** No cell is counted twice. With no range and no longer step, every cell is counted
-  exactly once. Each volume's total is the number of cells that it counts.
+  range's end. Frames are refused just when a range leaves the image or a step is less than a frame.
+- **Counts.** No cell is counted twice. Without `--x`, `--y`, `--slices` or gaps between frames, every
+  cell is counted exactly once. Each volume's total is the number of cells that it counts.
 - **The counting rule.** A volume never counts a cell that touches its forbidden line in one of its
-  slices, or whose first slice is outside it. It always counts one that has a pixel inside, and none
-  further left, further down or in an earlier slice.
+  slices, or whose first slice is outside it. It always counts a cell that has a pixel inside it, if
+  no part of the cell is left of the frame, past its bottom edge, or in an earlier slice.
 - **Decisions.** A volume gives one for each cell that has a pixel inside it, unless it counts the
-  cell with no remark, and the verdict agrees with the count. A rejection's reason is true: the slice
-  is the cell's first, or the pixel is the cell's and is on the named part of the line, or beyond it.
-- **Ambiguous links.** A pair with a ruling or a speck is never listed. Among the rest, every branch,
-  suspected missing slice and suspected case of too little overlap is listed. So is every slight link
-  and suspected second tracing, given the numbers of pixels that were found. Each listed pair has just
-  the doubts that apply to it, judged on the links above.
+  cell with no remark. The verdict agrees with the count, and the reason for a rejection is true.
+- **Ambiguous links.** A pair with a ruling or a speck is never listed. Any other pair is listed just
+  when it's one of these, and its reasons are the ones that apply:
+  - A link that's part of a branch, or shares less than half of the smaller outline.
+  - Outlines of two cells in the same slice that share at least half of the smaller one.
+  - Outlines of two cells that overlap one or two slices apart, where the upper has no link down and
+    the lower has no link up. So a gap of two or more slices isn't listed, and a link to dust that
+    wasn't left out can hide a missing slice.
 
 Only tested, against plain models:
-- Exactly which pixels an outline covers, between and inside its points.
-- How many pixels an outline has, and how many two of them share, on which `--min-pixels` and
-  `--overlap` depend.
+- Measuring outlines and their overlaps.
 - Reading a valid rulings file: that it's accepted, with its joins as joins and its cuts as cuts, in
   any order.
 - That the chain which is given for a cut is real, and a shortest one.
 - When each remark on a counted cell applies, and which reason is given if several are true.
-- That the options reach the right directions, and the printed report: its rows, their order, the
-  wording of reasons, volumes and densities. All but its spacing is compared, on generated specimens
-  of about 70 outlines under generated options and rulings. With `--min-pixels`, that includes that
-  each outline is printed exactly once, in a cell or under Specks.
+- That each option, or its default, is passed on as it should be, with widths across and heights down.
+- The printed report: its rows, their order, the wording of reasons, volumes and densities, and that
+  each outline is shown exactly once, in a cell or under Specks. All but its spacing is compared, on
+  generated specimens of about 70 outlines under generated options and rulings.
 
 Only tested, without a model:
 - Refusing malformed JSON, options or rulings, the messages and the exit codes.
