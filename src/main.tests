@@ -198,8 +198,8 @@ fn box(id: Str, slice: Int, from: (Int, Int), to: (Int, Int)) -> Text {
   "\{\"id\": \"{id}\", \"slice\": {slice}, \"points\": [{points}]}"
 }
 
-fn stack_of(slices: Int, outlines: [Text]) -> Text {
-  image = `"width": 20, "height": 20, "pixel_um": 1, "slice_um": 1`
+fn stack_of(slices: Int, outlines: [Text], side: Int = 20) -> Text {
+  image = "\"width\": {side}, \"height\": {side}, \"pixel_um\": 1, \"slice_um\": 1"
   "\{\"image\": \{{image}, \"slices\": {slices}}, \"outlines\": [{outlines.join(", ")}]}"
 }
 
@@ -750,6 +750,120 @@ test "a cut may name a speck, and no chain runs through one" with scenarios {
       a@2      b@4     cut
       waist@3  b@4     cut
 
+      """)
+  })
+}
+
+test "a cell with a narrow waist is counted once, and a stack of dust is left out" with scenarios {
+  outlines = [
+    box("a", 2, (5, 5), (10, 10)),
+    box("a", 3, (7, 7), (8, 8)),
+    box("a", 4, (7, 7), (8, 8)),
+    box("a", 5, (5, 5), (10, 10)),
+    box("dust", 2, (30, 30), (31, 31)),
+    box("dust", 3, (30, 30), (31, 31)),
+  ]
+
+  with_tool(() => {
+    expect run_command("- --min-pixels 5", input: stack_of(5, outlines, side: 40)) == printed("""
+      6 outlines, 1 cell, 1 counted, 0 links to review, 2 specks left out
+
+      Counts per volume
+      volume  x     y     slices  cells   um3  cells_per_mm3
+      d1r1c1  0-39  0-39  1-5         1  8000         125000
+      total                           1  8000         125000
+
+      Cells
+      cell  counted_in  outlines
+      a@2   d1r1c1      a@2 a@3 a@4 a@5
+
+      Borderline decisions
+      none
+
+      Ambiguous links
+      none
+
+      Specks
+      outline  pixels
+      dust@2   4
+      dust@3   4
+      """)
+  })
+}
+
+test "a small tip shows where a cell began, a join keeps its cell, and a cut keeps nothing"
+    with scenarios {
+  outlines = [
+    box("a", 1, (7, 7), (8, 8)),
+    box("a", 2, (5, 5), (10, 10)),
+    dot("j", 2, (20, 5)),
+    dot("j", 4, (20, 5)),
+    dot("k", 5, (20, 5)),
+    box("b", 3, (20, 20), (25, 25)),
+    dot("dust", 4, (22, 22)),
+  ]
+
+  input = stack_of(5, outlines, side: 40)
+  answers = `{"join": [["j@2", "j@4"]], "cut": [["b@3", "dust@4"]]}`
+  with_tool(() => {
+    expect run_with_rulings("--slices 2-5 --min-pixels 5", input, answers) == printed("""
+      7 outlines, 3 cells, 2 counted, 0 links to review, 1 speck left out
+
+      Counts per volume
+      volume  x     y     slices  cells   um3  cells_per_mm3
+      d1r1c1  0-39  0-39  2-5         2  6400         312500
+      total                           2  6400         312500
+
+      Cells
+      cell  counted_in  outlines
+      a@1   -           a@1 a@2
+      j@2   d1r1c1      j@2 j@4 k@5
+      b@3   d1r1c1      b@3
+
+      Borderline decisions
+      cell  volume  decision  reason
+      a@1   d1r1c1  rejected  first appears in slice 1, above these slices
+
+      Ambiguous links
+      none
+
+      Specks
+      outline  pixels
+      dust@4   1
+
+      Rulings
+      first  second  ruling
+      j@2    j@4     join
+      b@3    dust@4  cut
+      """)
+  })
+}
+
+test "dust that's linked to a cell stays in it, and doesn't hide a missing slice" with scenarios {
+  outlines = [box("a", 2, (5, 5), (14, 14)), dot("dust", 3, (5, 5)), box("b", 4, (7, 7), (16, 16))]
+  with_tool(() => {
+    expect run_command("- --min-pixels 5", input: stack_of(5, outlines, side: 40)) == printed("""
+      3 outlines, 2 cells, 2 counted, 1 link to review, 0 specks left out
+
+      Counts per volume
+      volume  x     y     slices  cells   um3  cells_per_mm3
+      d1r1c1  0-39  0-39  1-5         2  8000         250000
+      total                           2  8000         250000
+
+      Cells
+      cell  counted_in  outlines
+      a@2   d1r1c1      a@2 dust@3
+      b@4   d1r1c1      b@4
+
+      Borderline decisions
+      none
+
+      Ambiguous links
+      first  second  shared_pixels  treated_as  reason
+      a@2    b@4     64             two cells   may be one cell with a slice missing
+
+      Specks
+      none
       """)
   })
 }
