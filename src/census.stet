@@ -30,14 +30,13 @@ pub fn Census.new(
   min_pixels: Length,
 ) -> Census {
   proved require are_about(linking.rulings, specimen.outlines)
-  spec too_small = specks.find((old specimen).outlines, min_pixels, linking.rulings)
+
+  // `min_pixels` has no part in these, so it can't change a cell, or which rulings are refused.
   spec found = links.overlaps((old specimen).outlines, 2, linking)
-    .filter(overlap => specks.are_clear_of(too_small, overlap))
   spec cuts_hold = not cuts.are_contradicted(found, linking.rulings)
   claim succeeds == (layout.fits((old specimen).image) and cuts_hold)
 
-  // The frames are those that were asked for, and the cells are those of the specimen without its
-  // specks.
+  // The frames are those that were asked for, and each cell is a whole cell of the specimen.
   claim if succeeds {
     outlines = result.specimen.outlines
     identical(result.specimen, old specimen)
@@ -101,14 +100,15 @@ pub fn Census.new(
   // or one is a speck.
   claim if succeeds {
     outlines = result.specimen.outlines
-    review.lists_doubts(result.ambiguities, found, outlines, result.cells, linking.rulings)
+    in_cells = found.filter(overlap => specks.are_clear_of(result.specks, overlap))
+    review.lists_doubts(result.ambiguities, in_cells, outlines, result.cells, linking.rulings)
   }
 
   grid = layout.grid(specimen.image)
   left_out = specks.find(specimen.outlines, min_pixels, linking.rulings)
   var overlaps = links.overlaps(specimen.outlines, review.reach, linking)
   overlaps.retain(overlap => not left_out.has(overlap.upper) and not left_out.has(overlap.lower))
-  prove identical(overlaps, found)
+  prove identical(overlaps, found.filter(overlap => specks.are_clear_of(left_out, overlap)))
   groups = links.cells(specimen.outlines, overlaps, linking.rulings)
   prove every cell in groups {
     cell.runs.size > 0 and every run in cell.runs { specimen.image.holds(run) }

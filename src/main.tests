@@ -907,3 +907,30 @@ test "a crowd's whole report matches the models, and shows each outline once, wi
     expect (in_cells + specks).sorted() == outlines.map(outline => outline.name()).sorted()
   })
 }
+
+test "--min-pixels only removes whole cells, and refuses the same rulings" (
+  seed: Int,
+  min_pixels: MinPixels,
+) with scenarios {
+  crowd = Crowd(seed)
+  outlines = crowd.outlines()
+  var linking = crowd.linking(seed)
+  options = "{crowd.options()} --overlap {linking.min_overlap}"
+  sifting = "{options} --min-pixels {min_pixels}"
+  all_answers = crowd.rulings_file(linking.rulings)
+  labels = model_labels(outlines, linking)
+  linking.rulings.retain((pair, ruling) => ruling is :join or labels[pair.0] != labels[pair.1])
+  answers = crowd.rulings_file(linking.rulings)
+  with_tool(() => {
+    expect run_with_rulings(sifting, crowd.file(), all_answers).stderr
+      == run_with_rulings(options, crowd.file(), all_answers).stderr
+
+    whole = run_with_rulings(options, crowd.file(), answers).stdout
+    sifted = run_with_rulings(sifting, crowd.file(), answers).stdout
+    specks = rows_under("Specks", sifted).map(row => row[0])
+    for title in ["Cells", "Borderline decisions"] {
+      expect rows_under(title, sifted)
+        == rows_under(title, whole).filter(row => not specks.has(row[0]))
+    }
+  })
+}
