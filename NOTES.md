@@ -1,9 +1,7 @@
 # Notes
 
 ## Open questions about the spec
-- Should a join keep an outline that's under `--min-pixels`? Leaving it out would contradict the
-  join, which rule 6 forbids, so for now it's kept, and isn't a speck. The other way to keep rule 6
-  is to refuse such a join.
+None.
 
 ## Rules that must always hold
 1. No cell is counted twice, whatever `--overlap`, `--min-pixels` and the rulings are.
@@ -13,17 +11,19 @@
    rejected by that volume.
 4. Outlines are one cell just when a chain of links and joins connects them. A cell is counted at the
    depth where it first appears.
-5. Outlines are linked just when they share a pixel in adjacent slices, aren't specks, aren't cut, and
-   either are joined or share at least `--overlap` percent of the smaller one. By default any shared
-   pixel links.
+5. Outlines are linked just when they share a pixel in adjacent slices, aren't cut, and either are
+   joined or share at least `--overlap` percent of the smaller one. By default any shared pixel links.
 6. No report contradicts a ruling: joined outlines are in one cell, and cut ones never are.
 7. Every borderline decision comes with its reason.
-8. Every ambiguous link is listed for review, unless the pair has a ruling.
+8. Every ambiguous link is listed for review, unless the pair has a ruling or a speck.
 9. Nothing vanishes: every outline in the file is shown exactly once, either among the outlines of a
    cell or under Specks.
-10. An outline is a speck just when it covers fewer than `--min-pixels` pixels and no join names it. So
-    one of that many pixels or more is never left out, and without the option none is.
+10. A cell is left out just when all its outlines cover fewer than `--min-pixels` pixels and no join
+    names any of them. Just those outlines are specks. So one of that many pixels or more is never left
+    out, and without the option none is.
 11. A speck makes no cell, adds to no count, and gets no decision and no ambiguous link.
+12. `--min-pixels` only removes whole cells. Every cell that stays has the same outlines, counting
+    volume and decisions as without it, and the same rulings are refused.
 
 ## Other rules
 - The forbidden line runs through a volume's own slices, and no deeper. So `--depth 1` judges a cell
@@ -39,15 +39,16 @@
   it rejects. It lists one that it counts if that reaches the top or right edge, goes deeper, is in
   slice 1, or reaches the image's edge.
 - A missing slice is suspected where one cell's outline has no link down, and overlaps another cell's
-  outline two slices below that has no link up. Longer gaps aren't looked for.
+  outline two slices below that has no link up. A link to an outline under `--min-pixels` doesn't
+  count here, even if a join names it. Longer gaps aren't looked for.
 - Too little overlap is suspected where one cell's outline has no link down, and overlaps another
   cell's outline in the next slice that has no link up. Other overlaps that fall short aren't listed.
 - Doubts are judged on the links that remain after `--overlap` and the rulings. A join of outlines
   that don't overlap in adjacent slices isn't a link, so it neither makes a branch nor ends a search
   for a missing slice.
-- Cells and doubts are judged as if the specks hadn't been traced. A small outline that a join keeps
-  is linked and doubted like any other.
-- A cut may name a speck. It always holds, and is listed under Rulings.
+- A small outline in a cell that stays isn't a speck, so it can be an arm of a branch, or one of a
+  listed pair.
+- A cut may name a speck. It's checked like any other, and is listed under Rulings.
 - A second tracing is suspected where two cells share at least half of the smaller outline in a slice.
 - Ambiguous links are listed for the whole specimen, even outside the frames.
 - The order of outlines in the file changes nothing. Cells are listed by first slice, and then by id.

@@ -98,8 +98,9 @@ Overlap alone can't settle everything:
 ## Leaving out specks
 
 Automatic tracing picks up dust, and each speck would be counted as a cell. With `--min-pixels N`, a
-whole number from 1 to 100,000,000, an outline that covers fewer than N pixels is a speck. Each outline
-is measured by itself, and whole, wherever the frames lie. It still has to be valid.
+whole number from 1 to 100,000,000, a cell is left out if all its outlines cover fewer than N pixels,
+and those outlines are specks. Each outline is measured by itself, and whole, wherever the frames lie.
+It still has to be valid.
 
 Specks make no cell, add to no count, and get no decision or ambiguous link. The report's first line
 ends with their number, and a section before any rulings lists them, for the whole specimen:
@@ -112,11 +113,11 @@ ends with their number, and a section before any rulings lists them, for the who
     z@2      4
     dust@4   1
 
-- **A join keeps the outlines that it names,** however small, so they aren't specks. A cut may name a
-  speck, which stays out.
-- A real cell's small outlines are left out too. If its tip is, it may first appear a slice lower. If
-  its waist is, it's counted as two, and those are listed for review only if they look like one cell
-  with a slice missing. Join the small outline to its neighbor to keep it.
+- **Only whole cells are removed.** Cells are formed, and rulings are checked, just as without the
+  option. So a cell keeps its small tip or waist, and any dust that's linked to it.
+- **A join keeps its cell,** however small. A cut keeps nothing.
+- In looking for a missing slice, a link to an outline under N pixels doesn't count, so that dust can't
+  hide the gap.
 
 ## Exit codes and size
 
@@ -144,12 +145,13 @@ Proved, for any outlines, options and rulings:
 - **Outlines.** Well-formed outlines are accepted just when they lie inside the image and no slice has
   an id twice. None is lost or added. Each covers its own points, and has pixels only in its slice of
   the image.
-- **Specks.** An outline is a speck just when it has fewer pixels than `--min-pixels` and no join names
-  it. At `--min-pixels 1`, none is.
-- **Links.** Two outlines are linked just when they overlap in adjacent slices, neither is a speck,
-  they aren't cut, and they're either joined or share as much as `--overlap` asks.
+- **Specks.** A cell is left out just when all its outlines have fewer pixels than `--min-pixels` and no
+  join names any of them, and just those outlines are specks. At `--min-pixels 1`, none is. The option
+  has no other part in the rules for links, cells, rulings, counts and decisions.
+- **Links.** Two outlines are linked just when they overlap in adjacent slices, they aren't cut, and
+  they're either joined or share as much as `--overlap` asks.
 - **Cells.** A speck is in no cell, and every other outline is in exactly one. A cell's pixels are those
-  of its outlines. Two outlines are in the same cell just when a chain of links and joins connects them.
+  of its outlines. Two of them are in the same cell just when a chain of links and joins connects them.
 - **Rulings.** Joined outlines are in one cell, and cut ones never are. A cut is refused for not
   holding just when a chain still connects its pair.
 - **Frames.** One starts at every step of the range, with the size asked for, or cut short at the
@@ -166,8 +168,8 @@ Proved, for any outlines, options and rulings:
   - A link that's part of a branch, or shares less than half of the smaller outline.
   - Outlines of two cells in the same slice that share at least half of the smaller one.
   - Outlines of two cells that overlap one or two slices apart, where the upper has no link down and
-    the lower has no link up. So a gap of two or more slices isn't listed, and a link to dust that
-    wasn't left out can hide a missing slice.
+    the lower has no link up. For a missing slice, a link to an outline under `--min-pixels` doesn't
+    count. So a gap of two or more slices isn't listed, and a link to larger dust can hide one.
 
 Only tested, against plain models:
 - Measuring outlines and their overlaps.

@@ -41,7 +41,7 @@ pub fn Census.new(
     outlines = result.specimen.outlines
     identical(result.specimen, old specimen)
       and layout.describes(result.grid, result.specimen.image)
-      and specks.are_specks_of(result.specks, outlines, min_pixels, linking.rulings)
+      and specks.are_specks_of(result.specks, result.cells, outlines, min_pixels, linking.rulings)
       and every cell in result.cells {
         cell.is_made_of(outlines, outlines.size)
           and links.breaks_no_chain(cell.outlines, found, linking.rulings)
@@ -101,27 +101,31 @@ pub fn Census.new(
   claim if succeeds {
     outlines = result.specimen.outlines
     in_cells = found.filter(overlap => specks.are_clear_of(result.specks, overlap))
-    review.lists_doubts(result.ambiguities, in_cells, outlines, result.cells, linking.rulings)
+    review.lists_doubts(
+      result.ambiguities, in_cells, outlines, result.cells, linking.rulings, min_pixels,
+    )
   }
 
   grid = layout.grid(specimen.image)
-  left_out = specks.find(specimen.outlines, min_pixels, linking.rulings)
   var overlaps = links.overlaps(specimen.outlines, review.reach, linking)
-  overlaps.retain(overlap => not left_out.has(overlap.upper) and not left_out.has(overlap.lower))
-  prove identical(overlaps, found.filter(overlap => specks.are_clear_of(left_out, overlap)))
   groups = links.cells(specimen.outlines, overlaps, linking.rulings)
   prove every cell in groups {
     cell.runs.size > 0 and every run in cell.runs { specimen.image.holds(run) }
   }
 
   cuts.check(specimen.outlines, overlaps, linking.rulings, groups)
-  ambiguities = review.ambiguities(specimen.outlines, overlaps, groups, linking.rulings)
 
-  // A speck has no link and no join, so it's alone in the group that's dropped.
-  proof specks.specks_are_alone(left_out, groups, specimen.outlines, overlaps, linking.rulings)
+  // Specks are linked only to each other, so dropping their overlaps takes no link from a cell.
+  left_out = specks.find(specimen.outlines, groups, min_pixels, linking.rulings)
+  overlaps.retain(overlap => not left_out.has(overlap.upper) and not left_out.has(overlap.lower))
+  prove identical(overlaps, found.filter(overlap => specks.are_clear_of(left_out, overlap)))
+  ambiguities = review.ambiguities(specimen.outlines, overlaps, groups, linking.rulings, min_pixels)
+
   spec with_specks = groups
   cells = specks.cells_without(left_out, groups)
-  prove review.lists_doubts(ambiguities, overlaps, specimen.outlines, cells, linking.rulings) by {
+  prove review.lists_doubts(
+    ambiguities, overlaps, specimen.outlines, cells, linking.rulings, min_pixels,
+  ) by {
     prove every overlap in overlaps {
       links.are_one_cell(cells, overlap.upper, overlap.lower)
         == links.are_one_cell(with_specks, overlap.upper, overlap.lower)

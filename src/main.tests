@@ -435,15 +435,19 @@ test "an unreadable rulings file is exit 2" with scenarios {
   })
 }
 
+// The crowd's linking, without the cuts that don't hold. Those are tried in cuts.tests.
+fn holding_rulings(crowd: Crowd, seed: Int) -> Linking {
+  var linking = crowd.linking(seed)
+  labels = model_labels(crowd.outlines(), linking)
+  linking.rulings.retain((pair, ruling) => ruling is :join or labels[pair.0] != labels[pair.1])
+  linking
+}
+
 test "a crowd's whole report matches the models, under any overlap and rulings" (seed: Int)
     with scenarios {
   crowd = Crowd(seed)
   outlines = crowd.outlines()
-  var linking = crowd.linking(seed)
-
-  // The cuts that don't hold are tried in cuts.tests.
-  labels = model_labels(outlines, linking)
-  linking.rulings.retain((pair, ruling) => ruling is :join or labels[pair.0] != labels[pair.1])
+  linking = holding_rulings(crowd, seed)
   options = "{crowd.options()} --overlap {linking.min_overlap}"
   with_tool(() => {
     ran = run_with_rulings(options, crowd.file(), crowd.rulings_file(linking.rulings))
@@ -703,24 +707,7 @@ fn hourglass() -> Text {
   stack_of(5, [box("a", 2, (2, 2), (6, 6)), dot("waist", 3, (4, 4)), box("b", 4, (2, 2), (6, 6))])
 }
 
-test "a speck links nothing, and the gap that it leaves is listed" with scenarios {
-  with_tool(() => {
-    report = run_command("- --min-pixels 2", input: hourglass()).stdout
-    expect report.starts_with(
-      "3 outlines, 2 cells, 2 counted, 1 link to review, 1 speck left out\n"
-    )
-    expect report.ends_with("""
-      a@2    b@4     25             two cells   may be one cell with a slice missing
-
-      Specks
-      outline  pixels
-      waist@3  1
-
-      """)
-  })
-}
-
-test "a small outline that a join names is kept, and is linked like any other" with scenarios {
+test "a join of a cell's own small outline changes nothing" with scenarios {
   with_tool(() => {
     report =
       run_with_rulings("--min-pixels 2", hourglass(), `{"join": [["a@2", "waist@3"]]}`).stdout
@@ -734,21 +721,24 @@ test "a small outline that a join names is kept, and is linked like any other" w
   })
 }
 
-test "a cut may name a speck, and no chain runs through one" with scenarios {
-  answers = `{"cut": [["a@2", "b@4"], ["waist@3", "b@4"]]}`
+test "a cut may name a speck, and a chain runs through a small outline as through any other"
+    with scenarios {
+  answers = `{"cut": [["a@2", "b@4"], ["a@2", "waist@3"], ["waist@3", "b@4"]]}`
   across = `{"cut": [["a@2", "b@4"]]}`
   with_tool(() => {
     expect run_with_rulings("", hourglass(), across).exit_code == 1
-    expect run_with_rulings("--min-pixels 2", hourglass(), across).exit_code == 0
+    expect run_with_rulings("--min-pixels 2", hourglass(), across)
+      == run_with_rulings("", hourglass(), across)
     expect run_with_rulings("--min-pixels 2", hourglass(), answers).stdout.ends_with("""
       Specks
       outline  pixels
       waist@3  1
 
       Rulings
-      first    second  ruling
-      a@2      b@4     cut
-      waist@3  b@4     cut
+      first    second   ruling
+      a@2      waist@3  cut
+      a@2      b@4      cut
+      waist@3  b@4      cut
 
       """)
   })
@@ -884,16 +874,7 @@ test "a crowd's whole report matches the models, and shows each outline once, wi
 ) with scenarios {
   crowd = Crowd(seed)
   outlines = crowd.outlines()
-  var linking = crowd.linking(seed)
-
-  // It keeps just the cuts that hold once the specks are gone.
-  sifted = report_model.sift(outlines, linking, min_pixels)
-  labels = model_labels(sifted.outlines, sifted.linking)
-  cell_of = outlines.map(outline => sifted.outlines.find(outline).map(index => labels[index]))
-  linking.rulings.retain(((a, b), ruling) => {
-    ruling is :join or cell_of[a] is none or cell_of[a] != cell_of[b]
-  })
-
+  linking = holding_rulings(crowd, seed)
   options = "{crowd.options()} --overlap {linking.min_overlap} --min-pixels {min_pixels}"
   with_tool(() => {
     ran = run_with_rulings(options, crowd.file(), crowd.rulings_file(linking.rulings))
@@ -913,13 +894,10 @@ test "--min-pixels only removes whole cells, and refuses the same rulings" (
   min_pixels: MinPixels,
 ) with scenarios {
   crowd = Crowd(seed)
-  outlines = crowd.outlines()
-  var linking = crowd.linking(seed)
+  linking = holding_rulings(crowd, seed)
   options = "{crowd.options()} --overlap {linking.min_overlap}"
   sifting = "{options} --min-pixels {min_pixels}"
-  all_answers = crowd.rulings_file(linking.rulings)
-  labels = model_labels(outlines, linking)
-  linking.rulings.retain((pair, ruling) => ruling is :join or labels[pair.0] != labels[pair.1])
+  all_answers = crowd.rulings_file(crowd.linking(seed).rulings)
   answers = crowd.rulings_file(linking.rulings)
   with_tool(() => {
     expect run_with_rulings(sifting, crowd.file(), all_answers).stderr

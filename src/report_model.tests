@@ -12,36 +12,34 @@ import ./specimen { Outline }
 
 data PlainCell { names: List<Text>, pixels: List<Pixel> }
 
-// What's left if the specks are erased from the file, along with the rulings that name them.
-pub data Sifted { outlines: List<Outline>, linking: Linking, specks: List<Outline> }
-
-pub fn sift(outlines: [Outline], linking: Linking, min_pixels: Length) -> Sifted {
-  var kept = List<Size>(), specks = List<Outline>()
+// Whether each outline is in a cell whose outlines are all small, and have no join.
+fn speck_marks(outlines: [Outline], linking: Linking, min_pixels: Length) -> List<Bool> {
+  labels = model_labels(outlines, linking)
+  var kept = Set<Int>()
   for index, outline in outlines {
     is_joined = linking.rulings.any(((a, b), ruling) => ruling is :join and [a, b].has(index))
-    if is_joined or pixel_set(outline.runs).size >= min_pixels {
-      kept.push(index)
-    } else {
-      specks.push(outline)
-    }
+    if is_joined or pixel_set(outline.runs).size >= min_pixels { kept.add(labels[index]) }
   }
 
-  var renumbered = Linking { min_overlap: linking.min_overlap }
-  for (a, b), ruling in linking.rulings {
-    (some(first), some(second)) = (kept.find(a), kept.find(b)) else continue
-    renumbered.rulings[(first, second)] = ruling
-  }
-
-  Sifted { outlines: kept.map(index => outlines[index]), linking: renumbered, specks }
+  labels.map(label => not kept.has(label))
 }
 
-pub fn lines(crowd: Crowd, asked: Linking = Linking {}, min_pixels: Length? = none) -> List<Text> {
-  Sifted { outlines, linking, specks } = sift(crowd.outlines(), asked, min_pixels else 1)
+pub fn lines(
+  crowd: Crowd,
+  linking: Linking = Linking {},
+  min_pixels: Length? = none,
+) -> List<Text> {
+  outlines = crowd.outlines()
+  is_speck = speck_marks(outlines, linking, min_pixels else 1)
+  specks = List
+    .filled_by(outlines.size, index => index)
+    .filter(index => is_speck[index])
+    .map(index => outlines[index])
   volumes = crowd.volumes()
-  cells = plain_cells(outlines, linking)
-  links = link_lines(outlines, linking)
+  cells = plain_cells(outlines, linking, is_speck)
+  links = link_lines(outlines, linking, is_speck, min_pixels else 1)
   counted = cells.count(cell => volumes.any(((_, volume)) => is_counted(volume, cell.pixels)))
-  sizes = "{crowd.outlines().size} outlines, {cells.size.with_noun("cell", "cells")}"
+  sizes = "{outlines.size} outlines, {cells.size.with_noun("cell", "cells")}"
   var summary: List<Text> = [
     "{sizes}, {counted} counted, {links.size.with_noun("link", "links")} to review",
   ]
@@ -83,10 +81,11 @@ fn section(title: Str, header: Str, rows: [Text]) -> List<Text> {
   top + rows
 }
 
-fn plain_cells(outlines: [Outline], linking: Linking) -> List<PlainCell> {
+fn plain_cells(outlines: [Outline], linking: Linking, is_speck: [Bool]) -> List<PlainCell> {
   labels = model_labels(outlines, linking)
   var cells = List.filled(outlines.size, PlainCell { names: [], pixels: [] })
   for index, outline in outlines {
+    if is_speck[index] { continue }
     cells[labels[index]].names.push(outline.name())
     cells[labels[index]].pixels.append(pixels_of(outline.runs))
   }
@@ -136,9 +135,15 @@ fn decision_lines(cells: [PlainCell], volumes: [(Text, Volume)]) -> List<Text> {
   rows
 }
 
-fn link_lines(outlines: [Outline], linking: Linking) -> List<Text> {
+fn link_lines(
+  outlines: [Outline],
+  linking: Linking,
+  is_speck: [Bool],
+  min_pixels: Length,
+) -> List<Text> {
   labels = model_labels(outlines, linking)
-  doubtful_pairs(outlines, linking).map(((i, j, doubts)) => {
+  pairs = doubtful_pairs(outlines, linking, min_pixels)
+  pairs.filter(((i, j, _)) => not is_speck[i] and not is_speck[j]).map(((i, j, doubts)) => {
     shared = shared_pixels(outlines[i], outlines[j])
     treated_as = if labels[i] == labels[j] { "one cell" } else { "two cells" }
     reasons = doubts.map(wording).join("; ")

@@ -1,4 +1,5 @@
 // Finds the overlaps where linking, or not linking, may have changed the count.
+import ./axis { Length }
 import ./links { Cell, Overlap, are_one_cell, pixel_count }
 import ./pixels
 import ./rulings { Rulings }
@@ -20,7 +21,14 @@ pub table Doubt | text: Str {
 pub data Ambiguity { overlap: Overlap, doubts: List<Doubt> }
 
 // What one outline's links make of it.
-type Standing { area: Int, cell: Int, links_up: Int = 0, links_down: Int = 0 }
+type Standing {
+  area: Int,
+  cell: Int,
+  links_up: Int = 0,
+  links_down: Int = 0,
+  has_large_above: Bool = false,  // it has a link up to an outline of at least `min_pixels`
+  has_large_below: Bool = false,  // the same, downward
+}
 
 // What each doubt means. It believes the overlap's `shared_pixels`.
 spec fn Doubt.is_true_of(
@@ -29,6 +37,7 @@ spec fn Doubt.is_true_of(
   overlaps: [Overlap],
   outlines: [Outline],
   cells: [Cell],
+  min_pixels: Int,
 ) -> Bool {
   upper = outlines.get(overlap.upper) else return false
   lower = outlines.get(overlap.lower) else return false
@@ -48,10 +57,39 @@ spec fn Doubt.is_true_of(
       other.is_link and other.lower == overlap.lower and other.upper != overlap.upper
     }
     :slight => overlap.is_link and not shares_half
-    :gap => lower.slice == upper.slice + 2 and are_two_cells and are_loose_ends
+    :gap => lower.slice == upper.slice + 2
+      and are_two_cells
+      and not links_down_to_large(overlaps, overlap.upper, outlines, min_pixels)
+      and not links_up_to_large(overlaps, overlap.lower, outlines, min_pixels)
     :duplicate => lower.slice == upper.slice and are_two_cells and shares_half
     :shortfall => lower.slice == upper.slice + 1 and are_two_cells and are_loose_ends
   }
+}
+
+spec fn links_down_to_large(
+  overlaps: [Overlap],
+  outline: Int,
+  outlines: [Outline],
+  min_pixels: Int,
+) -> Bool {
+  any overlap in overlaps {
+    overlap.is_link and overlap.upper == outline and is_large(overlap.lower, outlines, min_pixels)
+  }
+}
+
+spec fn links_up_to_large(
+  overlaps: [Overlap],
+  outline: Int,
+  outlines: [Outline],
+  min_pixels: Int,
+) -> Bool {
+  any overlap in overlaps {
+    overlap.is_link and overlap.lower == outline and is_large(overlap.upper, outlines, min_pixels)
+  }
+}
+
+spec fn is_large(index: Int, outlines: [Outline], min_pixels: Int) -> Bool {
+  outlines.get(index) is some(outline) and pixel_count(outline) >= min_pixels
 }
 
 // Whether just the doubtful overlaps that have no ruling are listed, each with just the doubts that
@@ -62,18 +100,20 @@ pub spec fn lists_doubts(
   outlines: [Outline],
   cells: [Cell],
   rulings: Rulings,
+  min_pixels: Int,
 ) -> Bool {
   (every entry in listed {
     overlaps.has(entry.overlap)
       and not rulings.has((entry.overlap.upper, entry.overlap.lower))
       and entry.doubts.size > 0
       and every doubt: Doubt {
-        entry.doubts.has(doubt) == doubt.is_true_of(entry.overlap, overlaps, outlines, cells)
+        entry.doubts.has(doubt)
+          == doubt.is_true_of(entry.overlap, overlaps, outlines, cells, min_pixels)
       }
   })
     and every overlap in overlaps {
       every doubt: Doubt {
-        if doubt.is_true_of(overlap, overlaps, outlines, cells)
+        if doubt.is_true_of(overlap, overlaps, outlines, cells, min_pixels)
             and not rulings.has((overlap.upper, overlap.lower)) {
           any entry in listed { entry.overlap == overlap }
         }
@@ -86,16 +126,17 @@ pub fn ambiguities(
   overlaps: [Overlap],
   cells: [Cell],
   rulings: Rulings,
+  min_pixels: Length,
 ) -> List<Ambiguity> {
   proved require every overlap in overlaps { overlap.is_real(outlines, reach) }
   proved require links.has_no_pair_twice(overlaps), links.is_partition(cells, outlines)
-  claim lists_doubts(result, overlaps, outlines, cells, rulings)
+  claim lists_doubts(result, overlaps, outlines, cells, rulings, min_pixels)
 
-  standings = standings_of(outlines, overlaps, cells)
+  standings = standings_of(outlines, overlaps, cells, min_pixels)
   prove every overlap in overlaps {
     every doubt: Doubt {
       doubt.applies(overlap, standings[overlap.upper], standings[overlap.lower])
-        == doubt.is_true_of(overlap, overlaps, outlines, cells)
+        == doubt.is_true_of(overlap, overlaps, outlines, cells, min_pixels)
     }
   } by {
     counting_links_down(overlaps, overlap)
@@ -145,13 +186,20 @@ proof fn counting_links_up(overlaps: [Overlap], overlap: Overlap) {
   }
 }
 
-fn standings_of(outlines: [Outline], overlaps: [Overlap], cells: [Cell]) -> List<Standing> {
+fn standings_of(
+  outlines: [Outline],
+  overlaps: [Overlap],
+  cells: [Cell],
+  min_pixels: Length,
+) -> List<Standing> {
   proved require links.is_partition(cells, outlines)
   claim result.size == outlines.size
   claim every i, standing in result {
     standing.area == pixel_count(outlines[i])
       and standing.links_down == links_down(overlaps, i)
       and standing.links_up == links_up(overlaps, i)
+      and standing.has_large_below == links_down_to_large(overlaps, i, outlines, min_pixels)
+      and standing.has_large_above == links_up_to_large(overlaps, i, outlines, min_pixels)
   }
 
   claim every i, standing in result {
@@ -169,11 +217,17 @@ fn standings_of(outlines: [Outline], overlaps: [Overlap], cells: [Cell]) -> List
     invariant every i, standing in standings {
       standing.links_down == links_down(overlaps[..done], i)
         and standing.links_up == links_up(overlaps[..done], i)
+        and standing.has_large_below
+          == links_down_to_large(overlaps[..done], i, outlines, min_pixels)
+        and standing.has_large_above == links_up_to_large(overlaps[..done], i, outlines, min_pixels)
     }
 
     if not overlap.is_link { continue }
-    standings[overlap.upper].links_down += 1
-    standings[overlap.lower].links_up += 1
+    Overlap { upper, lower, .. } = overlap
+    standings[upper].links_down += 1
+    standings[lower].links_up += 1
+    if standings[lower].area >= min_pixels { standings[upper].has_large_below = true }
+    if standings[upper].area >= min_pixels { standings[lower].has_large_above = true }
   }
 
   standings
@@ -187,7 +241,11 @@ fn Doubt.applies(self, overlap: Overlap, upper: Standing, lower: Standing) -> Bo
     :split => overlap.is_link and upper.links_down > 1
     :merge => overlap.is_link and lower.links_up > 1
     :slight => overlap.is_link and is_slight
-    :gap => overlap.slices_apart == 2 and are_two_cells and are_loose_ends
+    // Dust can lie where the slice is missing, so a link to a small outline doesn't count.
+    :gap => overlap.slices_apart == 2
+      and are_two_cells
+      and not upper.has_large_below
+      and not lower.has_large_above
     // Neighbors often share the pixels of a border, so a slight overlap is no cause for doubt.
     :duplicate => overlap.slices_apart == 0 and are_two_cells and not is_slight
     :shortfall => overlap.slices_apart == 1 and are_two_cells and are_loose_ends

@@ -1,4 +1,3 @@
-import ./axis { Length }
 import ./crowds { Crowd }
 import ./doubt_model { doubtful_pairs }
 import ./links { Linking, Percent }
@@ -6,13 +5,18 @@ import ./pixels { Coordinate }
 import ./rulings { Ruling }
 import ./sketches { Sketch, outlines_of, rectangle, shared_pixels }
 
-fn find(outlines: [Outline], linking: Linking = Linking {}) -> List<Ambiguity> {
+fn find(
+  outlines: [Outline],
+  linking: Linking = Linking {},
+  min_pixels: Length = 1,
+) -> List<Ambiguity> {
   overlaps = links.overlaps(outlines, reach, linking)
-  ambiguities(outlines, overlaps, links.cells(outlines, overlaps, linking.rulings), linking.rulings)
+  cells = links.cells(outlines, overlaps, linking.rulings)
+  ambiguities(outlines, overlaps, cells, linking.rulings, min_pixels)
 }
 
-fn listed(outlines: [Outline], linking: Linking = Linking {}) -> Text {
-  find(outlines, linking)
+fn listed(outlines: [Outline], linking: Linking = Linking {}, min_pixels: Length = 1) -> Text {
+  find(outlines, linking, min_pixels)
     .map(found => {
       pair = outlines[found.overlap.upper].id + outlines[found.overlap.lower].id
       "{pair} {found.doubts.map(doubt => doubt.name).join("+")}"
@@ -44,6 +48,17 @@ test "a missing slice is listed where one cell ends and another begins" {
   expect listed([bar("a", 1, 0, 3), bar("b", 4, 0, 3)]) == ""
   expect listed([bar("a", 1, 0, 3), bar("b", 2, 0, 1), bar("c", 3, 3, 9)]) == ""
   expect listed([bar("a", 1, 0, 3), bar("b", 2, 8, 9), bar("c", 3, 3, 9)]) == ""
+}
+
+test "a link to an outline under N pixels doesn't hide a missing slice" {
+  middle = each(bar("b", 2, 0, 1), bar("b", 2, 8, 9))
+  expect listed([bar("a", 1, 0, 3), middle, bar("c", 3, 3, 9)], min_pixels: 3) == "ac gap"
+  expect listed([bar("a", 1, 0, 3), middle, bar("c", 3, 3, 9)], min_pixels: 2) == ""
+}
+
+test "a small outline's link to a large one does count" {
+  expect listed([bar("a", 1, 2, 3), bar("b", 2, 0, 2), bar("c", 3, 3, 9)], min_pixels: 3) == ""
+  expect listed([bar("a", 1, 0, 3), bar("b", 2, 4, 9), bar("c", 3, 3, 4)], min_pixels: 3) == ""
 }
 
 test "a second tracing is listed, but a shared border isn't" {
@@ -97,10 +112,10 @@ test "a join that isn't a link makes no branch, and leaves its ends loose" {
     == "ac gap"
 }
 
-fn check_doubts(outlines: [Outline], linking: Linking = Linking {}) {
-  expect find(outlines, linking)
+fn check_doubts(outlines: [Outline], linking: Linking = Linking {}, min_pixels: Length = 1) {
+  expect find(outlines, linking, min_pixels)
       .map(found => (Int(found.overlap.upper), Int(found.overlap.lower), found.doubts))
-    == doubtful_pairs(outlines, linking)
+    == doubtful_pairs(outlines, linking, min_pixels)
 }
 
 test "every pair has just the doubts that the model gives it" (sketches: List<Sketch>) {

@@ -1,4 +1,4 @@
-// Finds the outlines that are too small to be part of a cell.
+// Finds the cells that are too small to count. Their outlines are the specks.
 import ./axis { Length }
 import ./links { Cell, Overlap, are_one_cell, pixel_count }
 import ./pixels
@@ -8,26 +8,55 @@ import ./specimen { Outline }
 // The indexes of the outlines that are left out, in the specimen's order.
 pub type Specks = Set<Size>
 
-// Whether `specks` has just the outlines that are under `min_pixels`, and that no join names.
+// Whether no speck would keep a cell, and a cell's outlines are specks just when none of them does.
 pub spec fn are_specks_of(
   specks: Specks,
+  cells: [Cell],
   outlines: [Outline],
   min_pixels: Int,
   rulings: Rulings,
 ) -> Bool {
-  (every index in specks { index < outlines.size }) and every index, outline in outlines {
-    specks.has(index) == (pixel_count(outline) < min_pixels and not is_joined(index, rulings))
-  }
+  (every index in specks { is_droppable(index, outlines, min_pixels, rulings) })
+    and every cell in cells {
+      every index in cell.outlines {
+        specks.has(index)
+          == every other in cell.outlines { is_droppable(other, outlines, min_pixels, rulings) }
+      }
+    }
+}
+
+// Whether the outline is under `min_pixels`, and no join names it. Any other keeps its cell.
+spec fn is_droppable(index: Int, outlines: [Outline], min_pixels: Int, rulings: Rulings) -> Bool {
+  outlines.get(index) is some(outline)
+    and pixel_count(outline) < min_pixels
+    and not is_joined(index, rulings)
 }
 
 spec fn is_joined(index: Int, rulings: Rulings) -> Bool {
   any pair, ruling in rulings { ruling is :join and (pair.0 == index or pair.1 == index) }
 }
 
-// An outline that a join names is kept however small it is, since no report may contradict a
-// ruling.
-pub fn find(outlines: [Outline], min_pixels: Length, rulings: Rulings) -> Specks {
-  claim are_specks_of(result, outlines, min_pixels, rulings)
+pub fn find(outlines: [Outline], cells: [Cell], min_pixels: Length, rulings: Rulings) -> Specks {
+  proved require links.is_partition(cells, outlines)
+  claim are_specks_of(result, cells, outlines, min_pixels, rulings)
+
+  droppable = droppable_outlines(outlines, min_pixels, rulings)
+  is_left_out = cells.map(cell => cell.outlines.all(index => droppable.has(index)))
+  cell_of = links.cell_indexes(outlines, cells)
+  var specks = Specks()
+  for index, cell in cell_of {
+    invariant every i: Size { specks.has(i) == (i < index and is_left_out[cell_of[i]]) }
+
+    if is_left_out[cell] { specks.add(index) }
+  }
+
+  specks
+}
+
+fn droppable_outlines(outlines: [Outline], min_pixels: Length, rulings: Rulings) -> Set<Size> {
+  claim every index: Size {
+    result.has(index) == is_droppable(index, outlines, min_pixels, rulings)
+  }
 
   var joined = Set<Size>()
   for pair, ruling in rulings {
@@ -39,14 +68,12 @@ pub fn find(outlines: [Outline], min_pixels: Length, rulings: Rulings) -> Specks
     if ruling is :join { joined.extend([pair.0, pair.1]) }
   }
 
-  var specks = Specks()
+  var found = Set<Size>()
   for index, outline in outlines {
-    invariant are_specks_of(specks, outlines[..index], min_pixels, rulings)
-
-    if pixels.area(outline.runs) < min_pixels and not joined.has(index) { specks.add(index) }
+    if pixels.area(outline.runs) < min_pixels and not joined.has(index) { found.add(index) }
   }
 
-  specks
+  found
 }
 
 pub spec fn are_clear_of(specks: Specks, overlap: Overlap) -> Bool {
@@ -61,27 +88,11 @@ pub spec fn lose_nothing(specks: Specks, cells: [Cell], outlines: [Outline]) -> 
 }
 
 // Whether no cell has both a speck and another kind of outline.
-pub spec fn keep_apart(specks: Specks, cells: [Cell]) -> Bool {
+spec fn keep_apart(specks: Specks, cells: [Cell]) -> Bool {
   every cell in cells {
     cell.outlines.size > 0
       and every index in cell.outlines { specks.has(index) == specks.has(cell.outlines[0]) }
   }
-}
-
-pub proof fn specks_are_alone(
-  specks: Specks,
-  cells: [Cell],
-  outlines: [Outline],
-  found: [Overlap],
-  rulings: Rulings,
-) {
-  require links.are_cells_of(cells, outlines, found, rulings)
-  require every overlap in found { are_clear_of(specks, overlap) }
-  require every index in specks { not is_joined(index, rulings) }
-  claim keep_apart(specks, cells)
-
-  // Parting the specks from the rest breaks no chain.
-  prove links.breaks_no_chain(specks.keys(), found, rulings)
 }
 
 // Drops the cells that are made of specks.
