@@ -912,3 +912,42 @@ test "--min-pixels only removes whole cells, and refuses the same rulings" (
     }
   })
 }
+
+test "a second line warns of counted cells in slice 1 or at the edge, each once" with scenarios {
+  outlines = [
+    box("both", 1, (0, 5), (3, 8)),
+    box("top", 1, (10, 5), (13, 8)),
+    box("side", 3, (36, 5), (39, 8)),
+    box("inner", 3, (20, 5), (23, 8)),
+    box("far", 1, (0, 30), (3, 33)),
+  ]
+
+  with_tool(() => {
+    expect run_command("- --y 0-19", input: stack_of(5, outlines, side: 40)) == printed("""
+      5 outlines, 5 cells, 4 counted, 0 links to review
+      Densities may be too high. Counted cells in slice 1 or at the image's edge: 3
+
+      Counts per volume
+      volume  x     y     slices  cells   um3  cells_per_mm3
+      d1r1c1  0-39  0-19  1-5         4  4000        1000000
+      total                           4  4000        1000000
+
+      Cells
+      cell     counted_in  outlines
+      both@1   d1r1c1      both@1
+      far@1    -           far@1
+      top@1    d1r1c1      top@1
+      inner@3  d1r1c1      inner@3
+      side@3   d1r1c1      side@3
+
+      Borderline decisions
+      cell    volume  decision  reason
+      both@1  d1r1c1  counted   is in slice 1, with no slice above to check; may be cut off by the image's edge
+      top@1   d1r1c1  counted   is in slice 1, with no slice above to check
+      side@3  d1r1c1  counted   reaches the accepting right edge; may be cut off by the image's edge
+
+      Ambiguous links
+      none
+      """)
+  })
+}
