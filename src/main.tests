@@ -1,4 +1,5 @@
 // These tests run the real main on a simulated machine.
+import random
 import server/scenarios { CommandResult, run_command, start_command, write_file }
 import ./crowds { Crowd }
 import ./report_model
@@ -949,5 +950,44 @@ test "a second line warns of counted cells in slice 1 or at the edge, each once"
       Ambiguous links
       none
       """)
+  })
+}
+
+const warning = "Densities may be too high. Counted cells in slice 1 or at the image's edge: "
+
+fn total_in(report: Str) -> Int {
+  rows_under("Counts per volume", report).last()?.get(1)?.to_int() else panic("it has a total")
+}
+
+// The image is a block of 20x20 pixels and 5 slices, from inside a tissue of 40x40 and 9. Counting
+// that block with the whole tissue in view gives the true figure.
+test "an image's count exceeds its tissue's by no more cells than the report warns of" (seed: Int)
+    with scenarios {
+  var rng = random.new(seed), whole = List<Text>(), imaged = List<Text>()
+  density = rng.float()
+  for site in 0..25 {
+    if not rng.chance(density) { continue }
+    left = 8 * (site % 5) + rng.below(4)
+    top = 8 * (site / 5) + rng.below(4)
+    right = left + rng.below(5)
+    bottom = top + rng.below(5)
+    from = (max(left, 10) - 10, max(top, 10) - 10)
+    to = (min(right, 29) - 10, min(bottom, 29) - 10)
+    first = rng.between(1, 7)
+    for slice in first..=first + rng.below(3) {
+      whole.push(box("{site}", slice, (left, top), (right, bottom)))
+      if 3 <= slice <= 7 and from.0 <= to.0 and from.1 <= to.1 {
+        imaged.push(box("{site}", slice - 2, from, to))
+      }
+    }
+  }
+
+  frames = "--frame {rng.between(3, 20)}x{rng.between(3, 20)} --depth {rng.between(1, 5)}"
+  block = "--x 10-29 --y 10-29 --slices 3-7"
+  with_tool(() => {
+    truth = run_command("- {frames} {block}", input: stack_of(9, whole, side: 40)).stdout
+    report = run_command("- {frames}", input: stack_of(5, imaged)).stdout
+    warned_of = report.lines()[1].strip_prefix(warning)?.to_int() else 0
+    expect total_in(truth) <= total_in(report) <= total_in(truth) + warned_of
   })
 }

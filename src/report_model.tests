@@ -44,6 +44,17 @@ pub fn lines(
     "{sizes}, {counted} counted, {links.size.with_noun("link", "links")} to review",
   ]
 
+  decided = decision_lines(cells, volumes)
+  cut_off = decided.count(line => {
+    line.contains("is in slice 1, with no slice above") or line.contains("by the image's edge")
+  })
+
+  if cut_off > 0 {
+    summary.push(
+      "Densities may be too high. Counted cells in slice 1 or at the image's edge: {cut_off}"
+    )
+  }
+
   var speck_section = List<Text>()
   if min_pixels is not none {
     summary[0].add(", {specks.size} {if specks.size == 1 { "speck" } else { "specks" }} left out")
@@ -58,7 +69,7 @@ pub fn lines(
       count_lines(cells, volumes),
     )
     + section("Cells", "cell counted_in outlines", cell_lines(cells, volumes))
-    + section("Borderline decisions", "cell volume decision reason", decision_lines(cells, volumes))
+    + section("Borderline decisions", "cell volume decision reason", decided)
     + section("Ambiguous links", "first second shared_pixels treated_as reason", links)
     + speck_section
 }
