@@ -24,6 +24,8 @@ None.
 11. A speck makes no cell, adds to no count, and gets no decision and no ambiguous link.
 12. `--min-pixels` only removes whole cells. Every cell that stays has the same outlines, counting
     volume and decisions as without it, and the same rulings are refused.
+13. The report warns that densities may be too high just when a counted cell is in slice 1 or reaches
+    the image's edge.
 
 ## Other rules
 - The forbidden line runs through a volume's own slices, and no deeper. So `--depth 1` judges a cell

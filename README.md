@@ -52,6 +52,23 @@ nor lies partly beyond the forbidden line in any of the volume's slices.
     ######
          #
 
+## Densities that are too high
+
+A cell that's cut off by the top of the stack, or by a side of the image, may really belong to the tissue
+next to it. Nothing in the image can show that, so the cell is counted, while the volume is only the
+image's. The excess is largest in a thin or small stack: at 200x200x20 um, a tissue with 125,000 cells
+per mm3 averaged 194,850. If any counted cell is in slice 1 or reaches the image's edge, the report's
+second line says how many do:
+
+    Densities may be too high. Counted cells in slice 1 or at the image's edge: 1
+
+To avoid the excess, keep slice 1 as a look-up slice, and leave a margin on all four sides that's wider
+than a cell. The example's largest cell is 59 pixels across, so this leaves 60:
+
+    tmp/main examples/tissue.json --slices 2-4 --x 60-139 --y 60-139
+
+With a look-up slice and margins of 20 um, the same stacks averaged 123,611.
+
 ## Which outlines are one cell
 
 | Option | Meaning | Default |
@@ -163,6 +180,8 @@ Proved, for any outlines, options and rulings:
   no part of the cell is left of the frame, past its bottom edge, or in an earlier slice.
 - **Decisions.** A volume gives one for each cell that has a pixel inside it, unless it counts the
   cell with no remark. The verdict agrees with the count, and the reason for a rejection is true.
+- **The warning on densities.** Its number is that of the counted cells with a remark about slice 1 or
+  the image's edge, each taken once.
 - **Ambiguous links.** A pair with a ruling or a speck is never listed. Any other pair is listed just
   when it's one of these, and its reasons are the ones that apply:
   - A link that's part of a branch, or shares less than half of the smaller outline.
@@ -177,6 +196,8 @@ Only tested, against plain models:
   any order.
 - That the chain which is given for a cut is real, and a shortest one.
 - When each remark on a counted cell applies, and which reason is given if several are true.
+- That an image that's cut from a larger tissue counts no more extra cells than it warns of, for
+  box-shaped cells.
 - That each option, or its default, is passed on as it should be, with widths across and heights down.
 - The printed report: its rows, their order, the wording of reasons, volumes and densities, and that
   each outline is shown exactly once, in a cell or under Specks. All but its spacing is compared, on

@@ -1,6 +1,7 @@
 // Everything that's found out about one specimen under one layout.
 import ./axis { Length }
 import ./cuts
+import ./decisions { may_be_cut_off }
 import ./frame { counts }
 import ./grid { Grid, Place }
 import ./layout { Layout }
@@ -156,6 +157,18 @@ spec fn is_counted_at_most_once(grid: Grid, cell: Cell) -> Bool {
       if is_counted_at(grid, place, cell) and is_counted_at(grid, other, cell) { place == other }
     }
   }
+}
+
+// How many counted cells are in slice 1 or reach the image's edge.
+pub fn Census.cut_off_count(self) -> Int {
+  claim result == @cells.count(cell => {
+    may_be_cut_off(@specimen.image, cell.runs)
+      and any place: Place { is_counted_at(@grid, place, cell) }
+  })
+
+  @cells.count(cell => {
+    may_be_cut_off(@specimen.image, cell.runs) and @grid.home(cell.runs) is not none
+  })
 }
 
 // A cell goes by the name of its first outline.

@@ -181,9 +181,24 @@ fn is_close(way: Closeness, volume: Volume, image: Image, run: Run) -> Bool {
     :right_edge => volume.meets(run) and run.right >= volume.xs.last
     :goes_deeper => run.slice > volume.slices.last
     :top_slice => run.slice == 1
-    :image_edge =>
-      run.left == 0 or run.y == 0 or run.right == image.width - 1 or run.y == image.height - 1
+    :image_edge => reaches_edge(image, run)
   }
+}
+
+fn reaches_edge(image: Image, run: Run) -> Bool {
+  run.left == 0 or run.y == 0 or run.right == image.width - 1 or run.y == image.height - 1
+}
+
+// Whether the cell may go on above the stack or past its sides, and so belong to tissue outside it.
+pub fn may_be_cut_off(image: Image, cell: [Run]) -> Bool {
+  // It agrees with the remarks.
+  claim every volume: Volume {
+    result
+      == (comes_close(:top_slice, volume, image, cell)
+        or comes_close(:image_edge, volume, image, cell))
+  }
+
+  cell.any(run => run.slice == 1 or reaches_edge(image, run))
 }
 
 fn line_rejection(volume: Volume, runs: [Run]) -> Rejection {

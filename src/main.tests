@@ -21,6 +21,7 @@ test "with no options, one volume counts every cell" with scenarios {
   with_tool(() => {
     expect output_of("").starts_with("""
       7 outlines, 4 cells, 4 counted, 2 links to review
+      Densities may be too high. Counted cells in slice 1 or at the image's edge: 1
 
       Counts per volume
       volume  x      y      slices  cells    um3  cells_per_mm3
@@ -954,6 +955,13 @@ test "a second line warns of counted cells in slice 1 or at the edge, each once"
 }
 
 const warning = "Densities may be too high. Counted cells in slice 1 or at the image's edge: "
+
+test "the README's look-up slice and margins leave nothing to warn of" with scenarios {
+  with_tool(() => {
+    expect output_of("--slices 2-4 --x 60-139 --y 60-139")
+      .starts_with("7 outlines, 4 cells, 1 counted, 2 links to review\n\nCounts per volume\n")
+  })
+}
 
 fn total_in(report: Str) -> Int {
   rows_under("Counts per volume", report).last()?.get(1)?.to_int() else panic("it has a total")

@@ -21,6 +21,12 @@ pub table Section | title: Str {
 
 pub fn text(census: Census, lists_specks: Bool, lists_rulings: Bool) -> Text {
   var report = "{summary(census, lists_specks)}\n"
+  cut_off = census.cut_off_count()
+  if cut_off > 0 {
+    report.add("Densities may be too high. ")
+    report.add("Counted cells in slice 1 or at the image's edge: {cut_off.with_commas()}\n")
+  }
+
   for section in Section.all {
     if section is :specks and not lists_specks { continue }
     if section is :rulings and not lists_rulings { continue }

@@ -35,6 +35,7 @@ expect_count() {
 stack 0 4 > in
 expect_count 30000
 grep -qx '80,000 outlines, 30,000 cells, 30,000 counted, 20,000 links to review' out
+grep -qx "Densities may be too high. Counted cells in slice 1 or at the image's edge: 10,000" out
 
 # Staggered like bricks, the squares all link into one cell that reaches nearly every volume.
 stack 10 0 > in
