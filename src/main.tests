@@ -286,6 +286,102 @@ test "half of the smaller outline links, and two ends that share less are listed
   })
 }
 
+test "both breaks are listed when two neighbors shift together" with scenarios {
+  outlines = [
+    box("l", 2, (5, 5), (14, 14)),
+    box("r", 2, (15, 5), (24, 14)),
+    box("l", 3, (11, 5), (20, 14)),
+    box("r", 3, (21, 5), (30, 14)),
+  ]
+
+  with_tool(() => {
+    expect run_command("- --overlap 50", input: stack_of(5, outlines, side: 40)) == printed("""
+      4 outlines, 3 cells, 3 counted, 2 links to review
+
+      Counts per volume
+      volume  x     y     slices  cells   um3  cells_per_mm3
+      d1r1c1  0-39  0-39  1-5         3  8000         375000
+      total                           3  8000         375000
+
+      Cells
+      cell  counted_in  outlines
+      l@2   d1r1c1      l@2
+      r@2   d1r1c1      r@2 l@3
+      r@3   d1r1c1      r@3
+
+      Borderline decisions
+      none
+
+      Ambiguous links
+      first  second  shared_pixels  treated_as  reason
+      l@2    l@3     40             two cells   may be one cell with too little overlap
+      r@2    r@3     40             two cells   may be one cell with too little overlap
+      """)
+  })
+}
+
+test "a fork's thin arm is listed, and neighbors that both go on aren't" with scenarios {
+  outlines = [
+    box("fork", 2, (5, 5), (24, 14)),
+    box("l", 3, (5, 5), (10, 10)),
+    box("r", 3, (23, 5), (28, 10)),
+    box("p", 2, (5, 25), (10, 30)),
+    box("q", 2, (11, 25), (16, 30)),
+    box("p", 3, (6, 25), (11, 30)),
+    box("q", 3, (12, 25), (17, 30)),
+  ]
+
+  with_tool(() => {
+    expect run_command("- --overlap 50", input: stack_of(5, outlines, side: 40)) == printed("""
+      7 outlines, 4 cells, 4 counted, 1 link to review
+
+      Counts per volume
+      volume  x     y     slices  cells   um3  cells_per_mm3
+      d1r1c1  0-39  0-39  1-5         4  8000         500000
+      total                           4  8000         500000
+
+      Cells
+      cell    counted_in  outlines
+      fork@2  d1r1c1      fork@2 l@3
+      p@2     d1r1c1      p@2 p@3
+      q@2     d1r1c1      q@2 q@3
+      r@3     d1r1c1      r@3
+
+      Borderline decisions
+      none
+
+      Ambiguous links
+      first   second  shared_pixels  treated_as  reason
+      fork@2  r@3     12             two cells   may be one cell with too little overlap
+      """)
+  })
+}
+
+test "a break beside linked dust is listed, unless one of its ends is a speck" with scenarios {
+  input = stack_of(5, [
+    box("a", 2, (2, 2), (11, 11)),
+    box("dust", 3, (2, 2), (3, 3)),
+    box("b", 3, (8, 2), (17, 11)),
+    box("mote", 3, (1, 11), (2, 12)),
+  ])
+
+  with_tool(() => {
+    expect rows_under("Ambiguous links", run_command("- --overlap 50", input: input).stdout)
+        .map(row => row[..2].join(" "))
+      == ["a@2 b@3", "a@2 mote@3"]
+    expect run_command("- --overlap 50 --min-pixels 5", input: input).stdout.ends_with("""
+      Ambiguous links
+      first  second  shared_pixels  treated_as  reason
+      a@2    b@3     40             two cells   may be one cell with too little overlap
+
+      Specks
+      outline  pixels
+      mote@3   4
+
+      """)
+  })
+}
+
 fn run_with_rulings(options: Str, input: Str, answers: Str) -> CommandResult {
   write_file("rulings.json", answers)
   run_command("- {options} --rulings rulings.json", input: input)
