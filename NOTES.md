@@ -43,8 +43,8 @@ None.
 - A missing slice is suspected where one cell's outline has no link down, and overlaps another cell's
   outline two slices below that has no link up. A link to an outline under `--min-pixels` doesn't
   count here, even if a join names it. Longer gaps aren't looked for.
-- Too little overlap is suspected where one cell's outline has no link down, and overlaps another
-  cell's outline in the next slice that has no link up. Other overlaps that fall short aren't listed.
+- Too little overlap is suspected where two cells' outlines overlap in adjacent slices, and the upper
+  has no link down or the lower has no link up. Here a link to a small outline counts.
 - Doubts are judged on the links that remain after `--overlap` and the rulings. A join of outlines
   that don't overlap in adjacent slices isn't a link, so it neither makes a branch nor ends a search
   for a missing slice.

@@ -108,9 +108,14 @@ and a repeat counts once. A pair with a ruling is never listed for review.
   such chain, such as `top@2 - left@3 - base@4 - right@3`, so that you can see what else to cut.
 
 Overlap alone can't settle everything:
-- A high P can split a slanted cell, which is then counted as two or more. The break is listed only if
-  the upper outline has no link down, and the lower one has no link up.
+- A high P can split a slanted cell, which is then counted as two or more. The break is listed if the
+  upper outline has no link down, or the lower one has no link up.
 - Two cells that are stacked squarely stay linked, and aren't listed, until you cut them.
+
+These can each count one cell as two, and are **not listed,** so look for them yourself:
+- A break whose ends both have other links.
+- A missing slice whose two sides don't overlap, or a gap of two or more slices.
+- A second tracing that shares under half of the smaller outline.
 
 ## Leaving out specks
 
@@ -186,9 +191,11 @@ Proved, for any outlines, options and rulings:
   when it's one of these, and its reasons are the ones that apply:
   - A link that's part of a branch, or shares less than half of the smaller outline.
   - Outlines of two cells in the same slice that share at least half of the smaller one.
-  - Outlines of two cells that overlap one or two slices apart, where the upper has no link down and
-    the lower has no link up. For a missing slice, a link to an outline under `--min-pixels` doesn't
-    count. So a gap of two or more slices isn't listed, and a link to larger dust can hide one.
+  - Outlines of two cells that overlap in adjacent slices, where the upper has no link down or the lower
+    has no link up. That takes in every cell that begins or ends against another.
+  - Outlines of two cells that overlap two slices apart, where the upper has no link down and the lower
+    has no link up. Here a link to an outline under `--min-pixels` doesn't count, but one to larger dust
+    does, and can hide a missing slice.
 
 Only tested, against plain models:
 - Measuring outlines and their overlaps.

@@ -5,10 +5,10 @@ import ./decisions { may_be_cut_off }
 import ./frame { counts }
 import ./grid { Grid, Place }
 import ./layout { Layout }
-import ./links { Cell, Linking, Overlap }
+import ./links { Cell, Linking }
 import ./review { Ambiguity }
 import ./rulings { Rulings, are_about }
-import ./specimen { Outline, Specimen }
+import ./specimen { Specimen }
 import ./specks { Specks }
 import ./tally
 
@@ -110,14 +110,9 @@ pub fn Census.new(
   // No cell begins or ends against an outline in the next slice without a word, since that's how
   // one that's broken in two would look.
   claim if succeeds {
-    every overlap in found {
-      if overlap.slices_apart == 1
-          and specks.are_clear_of(result.specks, overlap)
-          and not linking.rulings.has((overlap.upper, overlap.lower))
-          and any cell in result.cells { stops_at(cell, overlap, result.specimen.outlines) } {
-        any entry in result.ambiguities { entry.overlap == overlap }
-      }
-    }
+    in_cells = found.filter(overlap => specks.are_clear_of(result.specks, overlap))
+    outlines = result.specimen.outlines
+    review.lists_breaks(result.ambiguities, in_cells, outlines, result.cells, linking.rulings)
   }
 
   grid = layout.grid(specimen.image)
@@ -146,6 +141,10 @@ pub fn Census.new(
     }
   }
 
+  proof review.breaks_are_doubts(
+    ambiguities, overlaps, specimen.outlines, cells, linking.rulings, min_pixels,
+  )
+
   prove if layout.tiles_everything() {
     every cell in cells { grid.covers(cell.runs) and grid.home(cell.runs) is not none }
   }
@@ -158,16 +157,6 @@ pub fn Census.new(
 
   totals = tally.tally(grid, cells)
   Census { specimen, grid, rulings: linking.rulings, specks: left_out, cells, totals, ambiguities }
-}
-
-// Whether the cell has one of the overlap's outlines, and nothing in the other one's slice.
-spec fn stops_at(cell: Cell, overlap: Overlap, outlines: [Outline]) -> Bool {
-  (cell.outlines.has(overlap.upper) and not has_slice_of(cell, overlap.lower, outlines))
-    or (cell.outlines.has(overlap.lower) and not has_slice_of(cell, overlap.upper, outlines))
-}
-
-spec fn has_slice_of(cell: Cell, other: Size, outlines: [Outline]) -> Bool {
-  any index in cell.outlines { outlines.get(index)?.slice == outlines.get(other)?.slice }
 }
 
 spec fn is_counted_at(grid: Grid, place: Place, cell: Cell) -> Bool {

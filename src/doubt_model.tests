@@ -48,7 +48,7 @@ fn doubts_about(
   } else if lower.slice == upper.slice {
     if are_two_cells and shares_half { doubts.push(:duplicate) }
   } else if lower.slice == upper.slice + 1 {
-    if are_two_cells and below.is_empty() and above.is_empty() { doubts.push(:shortfall) }
+    if are_two_cells and (below.is_empty() or above.is_empty()) { doubts.push(:shortfall) }
   } else if are_two_cells {
     if (below + above).all(other => pixel_set(all[other].runs).size < min_pixels) {
       doubts.push(:gap)

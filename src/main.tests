@@ -262,7 +262,7 @@ test "half of the smaller outline links, and two ends that share less are listed
 
   with_tool(() => {
     expect run_command("- --overlap 50", input: input) == printed("""
-      6 outlines, 4 cells, 4 counted, 1 link to review
+      6 outlines, 4 cells, 4 counted, 2 links to review
 
       Counts per volume
       volume  x     y     slices  cells   um3  cells_per_mm3
@@ -282,6 +282,7 @@ test "half of the smaller outline links, and two ends that share less are listed
       Ambiguous links
       first  second  shared_pixels  treated_as  reason
       c@2    d@3     10             two cells   may be one cell with too little overlap
+      d@3    e@4     5              two cells   may be one cell with too little overlap
       """)
   })
 }

@@ -43,12 +43,8 @@ spec fn Doubt.is_true_of(
   lower = outlines.get(overlap.lower) else return false
   shares_half = 2 * overlap.shared_pixels >= min(pixel_count(upper), pixel_count(lower))
   are_two_cells = not are_one_cell(cells, overlap.upper, overlap.lower)
-  are_loose_ends = every other in overlaps {
-    if other.is_link {
-      other.upper != overlap.upper and other.lower != overlap.lower
-    }
-  }
-
+  has_link_down = any other in overlaps { other.is_link and other.upper == overlap.upper }
+  has_link_up = any other in overlaps { other.is_link and other.lower == overlap.lower }
   match self {
     :split => overlap.is_link and any other in overlaps {
       other.is_link and other.upper == overlap.upper and other.lower != overlap.lower
@@ -62,7 +58,8 @@ spec fn Doubt.is_true_of(
       and not links_down_to_large(overlaps, overlap.upper, outlines, min_pixels)
       and not links_up_to_large(overlaps, overlap.lower, outlines, min_pixels)
     :duplicate => lower.slice == upper.slice and are_two_cells and shares_half
-    :shortfall => lower.slice == upper.slice + 1 and are_two_cells and are_loose_ends
+    :shortfall =>
+      lower.slice == upper.slice + 1 and are_two_cells and not (has_link_down and has_link_up)
   }
 }
 
@@ -119,6 +116,70 @@ pub spec fn lists_doubts(
         }
       }
     }
+}
+
+// Whether each overlap between adjacent slices is listed if a cell stops there, unless it has a
+// ruling.
+pub spec fn lists_breaks(
+  listed: [Ambiguity],
+  overlaps: [Overlap],
+  outlines: [Outline],
+  cells: [Cell],
+  rulings: Rulings,
+) -> Bool {
+  every overlap in overlaps {
+    every cell in cells {
+      if overlap.slices_apart == 1
+          and stops_at(cell, overlap, outlines)
+          and not rulings.has((overlap.upper, overlap.lower)) {
+        any entry in listed { entry.overlap == overlap }
+      }
+    }
+  }
+}
+
+// Whether the cell has one of the overlap's outlines, and nothing in the other one's slice.
+spec fn stops_at(cell: Cell, overlap: Overlap, outlines: [Outline]) -> Bool {
+  (cell.outlines.has(overlap.upper) and not has_slice_of(cell, overlap.lower, outlines))
+    or (cell.outlines.has(overlap.lower) and not has_slice_of(cell, overlap.upper, outlines))
+}
+
+spec fn has_slice_of(cell: Cell, other: Size, outlines: [Outline]) -> Bool {
+  any index in cell.outlines { outlines.get(index)?.slice == outlines.get(other)?.slice }
+}
+
+pub proof fn breaks_are_doubts(
+  listed: [Ambiguity],
+  overlaps: [Overlap],
+  outlines: [Outline],
+  cells: [Cell],
+  rulings: Rulings,
+  min_pixels: Int,
+) {
+  require lists_doubts(listed, overlaps, outlines, cells, rulings, min_pixels)
+  require every overlap in overlaps {
+    overlap.is_real(outlines, reach) and if overlap.is_link { overlap.slices_apart == 1 }
+  }
+
+  require every cell in cells { links.breaks_no_chain(cell.outlines, overlaps, rulings) }
+  require every index in 0..outlines.size { cells.count(cell => cell.outlines.has(index)) <= 1 }
+  claim lists_breaks(listed, overlaps, outlines, cells, rulings)
+
+  prove every index in 0..outlines.size {
+    every j, cell in cells {
+      every k, other in cells {
+        if cell.outlines.has(index) and other.outlines.has(index) { j == k }
+      }
+    }
+  }
+
+  prove every overlap in overlaps {
+    every cell in cells {
+      if overlap.slices_apart == 1 and stops_at(cell, overlap, outlines) {
+        Doubt.shortfall.is_true_of(overlap, overlaps, outlines, cells, min_pixels)
+      }
+    }
+  }
 }
 
 pub fn ambiguities(
@@ -236,7 +297,7 @@ fn standings_of(
 fn Doubt.applies(self, overlap: Overlap, upper: Standing, lower: Standing) -> Bool {
   is_slight = 2 * overlap.shared_pixels < min(upper.area, lower.area)
   are_two_cells = upper.cell != lower.cell
-  are_loose_ends = upper.links_down == 0 and lower.links_up == 0
+  has_loose_end = upper.links_down == 0 or lower.links_up == 0
   match self {
     :split => overlap.is_link and upper.links_down > 1
     :merge => overlap.is_link and lower.links_up > 1
@@ -248,6 +309,6 @@ fn Doubt.applies(self, overlap: Overlap, upper: Standing, lower: Standing) -> Bo
       and not lower.has_large_above
     // Neighbors often share the pixels of a border, so a slight overlap is no cause for doubt.
     :duplicate => overlap.slices_apart == 0 and are_two_cells and not is_slight
-    :shortfall => overlap.slices_apart == 1 and are_two_cells and are_loose_ends
+    :shortfall => overlap.slices_apart == 1 and are_two_cells and has_loose_end
   }
 }

@@ -79,14 +79,17 @@ test "outlines that are already one cell get no warning of a missing slice or a 
 test "an overlap that falls short is no arm of a branch, and no slight link" {
   fork = [bar("a", 1, 0, 9), bar("b", 2, 0, 3), bar("c", 2, 9, 12)]
   expect listed(fork, Linking { min_overlap: 25 }) == "ab split, ac split+slight"
-  expect listed(fork, Linking { min_overlap: 26 }) == ""
+  expect listed(fork, Linking { min_overlap: 26 }) == "ac shortfall"
 }
 
-test "too little overlap is listed where one cell ends and another begins" {
+test "too little overlap is listed unless both of its ends have other links" {
   half = Linking { min_overlap: 50 }
   expect listed([bar("a", 1, 0, 3), bar("b", 2, 3, 6)], half) == "ab shortfall"
-  expect listed([bar("a", 1, 0, 3), bar("b", 2, 3, 6), bar("c", 2, 0, 1)], half) == ""
-  expect listed([bar("a", 1, 0, 3), bar("b", 1, 5, 6), bar("c", 2, 3, 6)], half) == ""
+  expect listed([bar("a", 1, 0, 3), bar("b", 2, 3, 6), bar("c", 2, 0, 1)], half) == "ab shortfall"
+  expect listed([bar("a", 1, 0, 3), bar("b", 1, 5, 6), bar("c", 2, 3, 6)], half) == "ac shortfall"
+
+  above = [bar("a", 1, 0, 3), bar("b", 1, 5, 6)]
+  expect listed(above + [bar("c", 2, 0, 1), bar("d", 2, 3, 6)], half) == ""
 }
 
 fn ruled(upper: Size, lower: Size, ruling: Ruling, min_overlap: Percent = 0) -> Linking {
