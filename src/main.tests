@@ -527,6 +527,44 @@ test "faulty rulings print no report" with scenarios {
   })
 }
 
+test "a second file of rulings is refused, so that neither is ignored" with scenarios {
+  input = stack_of(5, [box("a", 2, (2, 2), (6, 6)), box("b", 3, (2, 2), (6, 6))], side: 40)
+  with_tool(() => {
+    write_file("rulings.json", `{"cut": [["a@2", "b@3"]]}`)
+    write_file("more.json", "\{}")
+    ran = run_command("- --rulings rulings.json --rulings more.json", input: input)
+    expect ran.exit_code == 2 and ran.stdout == ""
+    expect ran.stderr.contains("--rulings was given twice")
+  })
+}
+
+test "no option can be given twice, even with the same value" with scenarios {
+  options = [
+    ("--frame", "50x50"),
+    ("--step", "60x60"),
+    ("--depth", "2"),
+    ("--x", "0-99"),
+    ("--y", "0-99"),
+    ("--slices", "2-4"),
+    ("--overlap", "0"),
+    ("--rulings", "rulings.json"),
+    ("--min-pixels", "5"),
+  ]
+
+  once = options.map(((name, value)) => "{name} {value}").join(" ")
+  with_tool(() => {
+    write_file("rulings.json", "\{}")
+    expect output_of(once).starts_with("7 outlines")
+    for (name, value) in options {
+      for separator in [" ", "="] {
+        ran = run_command("{name}{separator}{value} tissue.json {once}")
+        expect ran.exit_code == 2 and ran.stdout == ""
+        expect ran.stderr.contains("{name} was given twice")
+      }
+    }
+  })
+}
+
 test "an unreadable rulings file is exit 2" with scenarios {
   with_tool(() => {
     expect run_command("tissue.json --rulings x")
