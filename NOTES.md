@@ -13,7 +13,7 @@ None.
    depth where it first appears.
 5. Outlines are linked just when they share a pixel in adjacent slices, aren't cut, and either are
    joined or share at least `--overlap` percent of the smaller one. By default any shared pixel links.
-6. No report contradicts a ruling: joined outlines are in one cell, and cut ones never are.
+6. No report contradicts or ignores a ruling: joined outlines are in one cell, and cut ones never are.
 7. Every borderline decision comes with its reason.
 8. Every ambiguous link is listed for review, unless the pair has a ruling or a speck.
 9. Nothing vanishes: every outline in the file is shown exactly once, either among the outlines of a

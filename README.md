@@ -145,6 +145,7 @@ ends with their number, and a section before any rulings lists them, for the who
 
 The exit code is 0 for a report, even with links to review, 1 for invalid outlines or rulings, 2 for a
 wrong option or an unreadable file, and 3 if output was lost, or 141 if its reader closed the pipe.
+An option that's given twice is wrong, even with the same value, so keep all your rulings in one file.
 Rulings are invalid if they're malformed, name no outline, pair one with itself, both join and cut a
 pair, or have a cut that doesn't hold.
 

@@ -84,7 +84,7 @@ fn report_error(exit_code: u8, message: Str) -> u8 {
 }
 
 fn main() -> u8 {
-  options = cli.read<Options>("cellcount") catch e { return cli.report(e) }
+  options = cli.read<Options>("cellcount", reject_repeats: true) catch e { return cli.report(e) }
   output = run(options) catch e {
     return match e {
       specimen.Invalid(invalid) => report_error(1, invalid.message)
