@@ -1134,3 +1134,19 @@ test "an image's count exceeds its tissue's by no more cells than the report war
     expect total_in(truth) <= total_in(report) <= total_in(truth) + warned_of
   })
 }
+
+test "an id that would look like another is refused, with or without a ruling" with scenarios {
+  outlines = [
+    box(`a\u200e`, 2, (5, 5), (9, 9)),
+    box("a", 2, (20, 20), (24, 24)),
+    box("b", 3, (5, 5), (9, 9)),
+  ]
+
+  input = stack_of(5, outlines, side: 40)
+  with_tool(() => {
+    ran = run_command("-", input: input)
+    expect ran.exit_code == 1 and ran.stdout == ""
+    expect ran.stderr.contains("slice 2") and ran.stderr.contains("U+200E")
+    expect run_with_rulings("", input, `{"cut": [["a@2", "b@3"]]}`) == ran
+  })
+}
