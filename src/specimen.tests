@@ -1,4 +1,5 @@
 import tasks
+import unicode
 
 const image = `{"width": 8, "height": 6, "slices": 2, "pixel_um": 0.5, "slice_um": 2}`
 
@@ -45,6 +46,22 @@ test "a bad outline is refused by name or position" {
   )
 
   expect refusal(file_of([bad])).contains("outlines[0]")
+}
+
+fn file_with_id(id: Str) -> Text {
+  file_of([`{"id": ID, "slice": 2, "points": [[0, 0]]}`.replace("ID", json.encode(Text(id)))])
+}
+
+// All of the report's names are in tables. If those print each id as it is, no two outlines are
+// shown under one name, and a name that's copied into a ruling reaches its own outline.
+test "an id is accepted just when a table prints it as it is, for every character" {
+  set_time_limit(120s)
+  for code in 0..=0x10FFFF {
+    char = Char.of(u32(code)) else continue
+    id = "a{char}b"
+    is_printed = unicode.format_table([[id]], []) == "{id}\n"
+    expect (code, refusal(file_with_id(id)) == "accepted") == (code, is_printed)
+  }
 }
 
 test "a pixel needs a real size" {
