@@ -1,7 +1,9 @@
 # Notes
 
 ## Open questions about the spec
-None.
+- Is it right to refuse an id that has one of the private-use characters U+10FE80-10FEFF? The ticket's
+  list of what the report can't print leaves them out, but the report would show each as U+FFFD, so a
+  ruling could go to the wrong outline, against rule 6. So they're refused like the others.
 
 ## Rules that must always hold
 1. No cell is counted twice, whatever `--overlap`, `--min-pixels` and the rulings are.
@@ -26,6 +28,7 @@ None.
     volume and decisions as without it, and the same rulings are refused.
 13. The report warns that densities may be too high just when a counted cell is in slice 1 or reaches
     the image's edge.
+14. The report prints every id as it is. An id that it can't print that way is refused.
 
 ## Other rules
 - The forbidden line runs through a volume's own slices, and no deeper. So `--depth 1` judges a cell
@@ -57,7 +60,7 @@ None.
 - A name in a ruling has to match exactly, so `a@02` isn't `a@2`.
 - Rulings with several faults are refused for one of them. Of the cuts that don't hold, that's the
   first in the report's order. The order of pairs, and of the names in a pair, doesn't change which.
-- In the report, a control character in an id is shown as U+FFFD and a direction mark may be left
-  out, so ids that differ only in those look alike.
+- Ids are compared character by character. Two that print as they are, yet look alike, such as a Latin
+  and a Cyrillic `a`, are different ids, and a name that's copied from the report reaches its own outline.
 - An unknown field in either file is refused. Sizes go up to 100,000,000 pixels or slices, and
   `pixel_um` and `slice_um` from 0.000001 to 1,000,000, so that the arithmetic can't overflow.

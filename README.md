@@ -29,6 +29,10 @@ and the outline covers the pixels on and inside that line. Slices are numbered f
 unique in its slice, and plays no part in linking. `pixel_um` is a pixel's side and `slice_um` the
 distance between slices, in micrometers.
 
+An id is invalid if it has a character that the report can't print as it is: U+0000-001F, U+007F-009F,
+U+061C, U+200E, U+200F, U+2028-202E, U+2066-2069 or U+10FE80-10FEFF. The message gives its slice and
+the first such character.
+
 ## Frames
 
 | Option | Meaning | Default |
@@ -165,9 +169,9 @@ The main claims are on `Census.new`, in src/census.stet, `overlaps`, in src/link
 - They cover runs that finish, and don't rule out a panic or running out of memory.
 
 Proved, for any outlines, options and rulings:
-- **Outlines.** Well-formed outlines are accepted just when they lie inside the image and no slice has
-  an id twice. None is lost or added. Each covers its own points, and has pixels only in its slice of
-  the image.
+- **Outlines.** Well-formed outlines are accepted just when they lie inside the image, no id has a
+  character that's taken to be unprintable, and no slice has an id twice. None is lost or added. Each
+  covers its own points, and has pixels only in its slice of the image.
 - **Specks.** A cell is left out just when all its outlines have fewer pixels than `--min-pixels` and no
   join names any of them, and just those outlines are specks. At `--min-pixels 1`, none is. The option
   has no other part in the rules for links, cells, rulings, counts and decisions.
@@ -213,6 +217,8 @@ Only tested, against plain models:
 
 Only tested, without a model:
 - Refusing malformed JSON, options or rulings, the messages and the exit codes.
+- That the characters which an id can't have are just those that the report can't print. Each Unicode
+  character is tried.
 - That the order of outlines in the file changes nothing, on specimens of up to eight outlines.
 - Stacks of up to 100,000 outlines and 10,000 rulings, through the built program.
 - That a long line takes no more memory to fill than its rows need, and that the time for a tall

@@ -6,7 +6,9 @@ import ./pixels { Point, Run }
 // From a picometer to a meter, so that no volume rounds to zero or overflows.
 pub type Micrometers = F64 where 0.000001 <= it <= 1000000.0, "must be from 0.000001 to 1000000"
 
-type Id = Text where not it.is_blank(), "can't be blank"
+// A tab or a line break is blank too, but is left for `Specimen.of` to refuse by its code.
+type Id = Text where not it.is_blank() or first_unprintable(it) is not none, "can't be blank"
+
 type Points = List<Point> where it.size > 0, "needs at least one point"
 
 // Pixels are numbered from 0, and slices from 1.
@@ -52,10 +54,14 @@ pub fn parse(source: [u8]) -> Specimen {
   Specimen.of(file)
 }
 
-// Whether every point is inside the image, and no slice has an id twice.
+// The report's tables drop or replace such a character, so two outlines could be shown as one name.
+fn first_unprintable(id: Str) -> Char? { id.chars.first_where(char => char.is_unsafe_to_print()) }
+
+// Whether every point is inside the image, every id can be printed, and no slice has an id twice.
 spec fn is_valid(tracings: [Tracing], image: Image) -> Bool {
   every j, tracing in tracings {
     tracing.slice <= image.slices
+      and first_unprintable(tracing.id) is none
       and (every point in tracing.points { point.0 < image.width and point.1 < image.height })
       and every i in 0..j {
         tracings[i].slice != tracing.slice or tracings[i].id != tracing.id
@@ -94,6 +100,7 @@ fn Specimen.of(file: TracingFile) -> Specimen {
       }
     }
 
+    check_id(tracing)
     if problem_with(tracing, file.image) is some(problem) { refuse(tracing, problem) }
     if not seen.add((tracing.slice, tracing.id)) {
       refuse(tracing, "another outline in that slice has the same id")
@@ -105,6 +112,12 @@ fn Specimen.of(file: TracingFile) -> Specimen {
 
   outlines.sort_by(outline => (outline.slice, outline.id[..]))
   Specimen { image: file.image, outlines }
+}
+
+fn check_id(tracing: Tracing) {
+  char = first_unprintable(tracing.id) else return
+  problem = "has U+{Int(char).hex(4).upper_ascii()}, which the report can't print"
+  fail Invalid { message: "an id in slice {tracing.slice} {problem}: {tracing.id}" }
 }
 
 fn problem_with(tracing: Tracing, image: Image) -> Text? {

@@ -64,6 +64,26 @@ test "an id is accepted just when a table prints it as it is, for every characte
   }
 }
 
+test "an id that can't be printed is refused by its slice and its first such character" {
+  for (first, last) in [
+    (0x0000, 0x001F),
+    (0x007F, 0x009F),
+    (0x061C, 0x061C),
+    (0x200E, 0x200F),
+    (0x2028, 0x202E),
+    (0x2066, 0x2069),
+    (0x10FE80, 0x10FEFF),
+  ] {
+    for code in first..=last {
+      char = Char.of(u32(code)) else panic("it's a character")
+      problem = "has U+{code.hex(4).upper_ascii()}, which the report can't print"
+      for id in ["{char}", " {char}", "é{char}\n"] {
+        expect refusal(file_with_id(id)) == "an id in slice 2 {problem}: {id}"
+      }
+    }
+  }
+}
+
 test "a pixel needs a real size" {
   source = file_of([]).replace("0.5", each("0", "-1", "1e300", `"NaN"`))
   expect refusal(source).contains("image.pixel_um")
