@@ -60,7 +60,7 @@
 - A name in a ruling has to match exactly, so `a@02` isn't `a@2`.
 - Rulings with several faults are refused for one of them. Of the cuts that don't hold, that's the
   first in the report's order. The order of pairs, and of the names in a pair, doesn't change which.
-- Ids are compared character by character. Two that print as they are, yet look alike, such as a Latin
-  and a Cyrillic `a`, are different ids, and a name that's copied from the report reaches its own outline.
+- Ids are compared character by character. So two valid ones can still look alike, such as a Latin and a
+  Cyrillic `a`, or `a` with and without a space in front. A ruling has to copy the name exactly.
 - An unknown field in either file is refused. Sizes go up to 100,000,000 pixels or slices, and
   `pixel_um` and `slice_um` from 0.000001 to 1,000,000, so that the arithmetic can't overflow.

@@ -178,7 +178,8 @@ Proved, for any outlines, options and rulings:
 - **Links.** Two outlines are linked just when they overlap in adjacent slices, they aren't cut, and
   they're either joined or share as much as `--overlap` asks.
 - **Cells.** A speck is in no cell, and every other outline is in exactly one. A cell's pixels are those
-  of its outlines. Two of them are in the same cell just when a chain of links and joins connects them.
+  of its outlines. Two outlines that aren't specks are in the same cell just when a chain of links and
+  joins connects them.
 - **Rulings.** Joined outlines are in one cell, and cut ones never are. A cut is refused for not
   holding just when a chain still connects its pair.
 - **Frames.** One starts at every step of the range, with the size asked for, or cut short at the
@@ -191,7 +192,7 @@ Proved, for any outlines, options and rulings:
 - **Decisions.** A volume gives one for each cell that has a pixel inside it, unless it counts the
   cell with no remark. The verdict agrees with the count, and the reason for a rejection is true.
 - **The warning on densities.** Its number is that of the counted cells with a remark about slice 1 or
-  the image's edge, each taken once.
+  the image's edge, each taken once. When those remarks apply is only tested.
 - **Ambiguous links.** A pair with a ruling or a speck is never listed. Any other pair is listed just
   when it's one of these, and its reasons are the ones that apply:
   - A link that's part of a branch, or shares less than half of the smaller outline.

@@ -1,5 +1,7 @@
 # Reviews
 
+The owner has since decided cases 1 to 10 below. README.md and NOTES.md have the rules that hold today.
+
 ## 2027-01-08, at 019d3af
 
 **No bug was found.** All of this was tried on the built program:

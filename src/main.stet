@@ -22,7 +22,7 @@ data Options {
   slices: Span?,         // count in only these slices, numbered from 1
   overlap: Percent = 0,  // the percentage of the smaller outline that a link needs
   rulings: cli.File?,    // pairs of outlines to join or cut, as JSON
-  min_pixels: Length?,   // leave out, and list, the outlines that cover fewer pixels
+  min_pixels: Length?,   // leave out, and list, the cells whose outlines all cover fewer pixels
 } where step is none or frame is not none, "--step needs --frame"
 
 Options is cli.Cli {

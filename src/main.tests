@@ -367,9 +367,8 @@ test "a break beside linked dust is listed, unless one of its ends is a speck" w
   ])
 
   with_tool(() => {
-    expect rows_under("Ambiguous links", run_command("- --overlap 50", input: input).stdout)
-        .map(row => row[..2].join(" "))
-      == ["a@2 b@3", "a@2 mote@3"]
+    listed = rows_under("Ambiguous links", run_command("- --overlap 50", input: input).stdout)
+    expect listed.map(row => row[..2].join(" ")) == ["a@2 b@3", "a@2 mote@3"]
     expect run_command("- --overlap 50 --min-pixels 5", input: input).stdout.ends_with("""
       Ambiguous links
       first  second  shared_pixels  treated_as  reason

@@ -56,12 +56,15 @@ fn file_with_id(id: Str) -> Text {
 // shown under one name, and a name that's copied into a ruling reaches its own outline.
 test "an id is accepted just when a table prints it as it is, for every character" {
   set_time_limit(120s)
+  var misjudged = List<Text>()
   for code in 0..=0x10FFFF {
     char = Char.of(u32(code)) else continue
     id = "a{char}b"
     is_printed = unicode.format_table([[id]], []) == "{id}\n"
-    expect (code, refusal(file_with_id(id)) == "accepted") == (code, is_printed)
+    if (refusal(file_with_id(id)) == "accepted") != is_printed { misjudged.push(code.hex(4)) }
   }
+
+  expect misjudged == []
 }
 
 test "an id that can't be printed is refused by its slice and its first such character" {

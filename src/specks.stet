@@ -8,7 +8,7 @@ import ./specimen { Outline }
 // The indexes of the outlines that are left out, in the specimen's order.
 pub type Specks = Set<Size>
 
-// Whether no speck would keep a cell, and a cell's outlines are specks just when none of them does.
+// Whether every speck is droppable, and a cell's outlines are specks just when all of them are.
 pub spec fn are_specks_of(
   specks: Specks,
   cells: [Cell],
