@@ -173,6 +173,7 @@ pub proof fn breaks_are_doubts(
     }
   }
 
+  // A link into the other slice would have put an outline of that slice in the cell.
   prove every overlap in overlaps {
     every cell in cells {
       if overlap.slices_apart == 1 and stops_at(cell, overlap, outlines) {
