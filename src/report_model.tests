@@ -24,11 +24,9 @@ fn speck_marks(outlines: [Outline], linking: Linking, min_pixels: Length) -> Lis
   labels.map(label => not kept.has(label))
 }
 
-pub fn lines(
-  crowd: Crowd,
-  linking: Linking = Linking {},
-  min_pixels: Length? = none,
-) -> List<Text> {
+// `asked` is none for a run with neither --overlap nor --rulings.
+pub fn lines(crowd: Crowd, asked: Linking?, min_pixels: Length?) -> List<Text> {
+  linking = asked else Linking {}
   outlines = crowd.outlines()
   is_speck = speck_marks(outlines, linking, min_pixels else 1)
   specks = List
@@ -62,6 +60,11 @@ pub fn lines(
     speck_section = section("Specks", "outline pixels", rows)
   }
 
+  var ruling_section = List<Text>()
+  if asked is not none {
+    ruling_section = section("Rulings", "first second ruling", ruling_lines(outlines, linking))
+  }
+
   summary
     + section(
       "Counts per volume",
@@ -72,10 +75,10 @@ pub fn lines(
     + section("Borderline decisions", "cell volume decision reason", decided)
     + section("Ambiguous links", "first second shared_pixels treated_as reason", links)
     + speck_section
+    + ruling_section
 }
 
-// The section that `--rulings` adds.
-pub fn ruling_lines(outlines: [Outline], linking: Linking) -> List<Text> {
+fn ruling_lines(outlines: [Outline], linking: Linking) -> List<Text> {
   var rows = List<Text>()
   for i, first in outlines {
     for j, second in outlines {
@@ -84,7 +87,7 @@ pub fn ruling_lines(outlines: [Outline], linking: Linking) -> List<Text> {
     }
   }
 
-  section("Rulings", "first second ruling", rows)
+  rows
 }
 
 fn section(title: Str, header: Str, rows: [Text]) -> List<Text> {

@@ -2,15 +2,10 @@
 import server/scenarios { run_command }
 import ../main { with_tool }
 import ../sketches { Sketch, model_labels, outlines_of }
-import ./files { tissue }
+import ./files { stack_of, tissue }
 import ./runs { output_of }
 
 type Side = Int where 1 <= it <= 13
-
-fn file_of(outlines: [Text]) -> Text {
-  image = `{"width": 12, "height": 12, "slices": 4, "pixel_um": 1, "slice_um": 1}`
-  "\{\"image\": {image}, \"outlines\": [{outlines.join(", ")}]}"
-}
 
 test "with no options, one volume counts every cell" with scenarios {
   with_tool(() => {
@@ -115,8 +110,8 @@ test "any tiling prints counts that add up to the model's cells, in any order of
 
   command = "- --frame {width}x{height} --depth {depth}"
   with_tool(() => {
-    report = run_command(command, input: file_of(outlines)).stdout
-    expect report == run_command(command, input: file_of(outlines.reversed())).stdout
+    report = run_command(command, input: stack_of(4, outlines, side: 12)).stdout
+    expect report == run_command(command, input: stack_of(4, outlines.reversed(), side: 12)).stdout
     volumes = report.lines().filter(line => line.starts_with("d"))
     expect volumes.size == 12.ceil_div(width) * 12.ceil_div(height) * 4.ceil_div(depth)
     expect volumes.sum(line => line.words().get(4)?.to_int() else panic("a volume has a count"))

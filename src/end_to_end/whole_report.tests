@@ -17,48 +17,38 @@ fn holding_rulings(crowd: Crowd, seed: Int) -> Linking {
   linking
 }
 
-test "a crowd's whole report matches the models, under any options" (seed: Int) with scenarios {
-  crowd = Crowd(seed)
-  with_tool(() => {
-    ran = run_command("- {crowd.options()}", input: crowd.file())
-    expect ran.exit_code == 0 and ran.stderr == ""
-    expect ran.stdout.lines().map(line => line.words().list().join(" "))
-      == report_model.lines(crowd)
-  })
+// Giving a linking passes both --overlap and --rulings.
+fn check_report(crowd: Crowd, linking: Linking? = none, min_pixels: MinPixels? = none) {
+  var options = crowd.options()
+  if min_pixels is some(pixels) { options.add(" --min-pixels {pixels}") }
+  ran = if linking is some(Linking { min_overlap, rulings }) {
+    run_with_rulings("{options} --overlap {min_overlap}", crowd.file(), crowd.rulings_file(rulings))
+  } else {
+    run_command("- {options}", input: crowd.file())
+  }
+
+  expect ran.exit_code == 0 and ran.stderr == ""
+  expect ran.stdout.lines().map(line => line.words().list().join(" "))
+    == report_model.lines(crowd, linking, min_pixels)
+
+  var shown = rows_under("Cells", ran.stdout).flat_map(row => row[2..])
+  if min_pixels is not none {
+    shown.append(rows_under("Specks", ran.stdout).map(row => row[0]))
+  }
+
+  expect shown.sorted() == crowd.outlines().map(outline => outline.name()).sorted()
 }
 
-test "a crowd's whole report matches the models, under any overlap and rulings" (seed: Int)
-    with scenarios {
-  crowd = Crowd(seed)
-  outlines = crowd.outlines()
-  linking = holding_rulings(crowd, seed)
-  options = "{crowd.options()} --overlap {linking.min_overlap}"
-  with_tool(() => {
-    ran = run_with_rulings(options, crowd.file(), crowd.rulings_file(linking.rulings))
-    expect ran.exit_code == 0 and ran.stderr == ""
-    expect ran.stdout.lines().map(line => line.words().list().join(" "))
-      == report_model.lines(crowd, linking) + report_model.ruling_lines(outlines, linking)
-  })
-}
-
-test "a crowd's whole report matches the models, and shows each outline once, without its specks" (
+test "a crowd's whole report matches the models, and shows each outline once" (
   seed: Int,
   min_pixels: MinPixels,
 ) with scenarios {
   crowd = Crowd(seed)
-  outlines = crowd.outlines()
   linking = holding_rulings(crowd, seed)
-  options = "{crowd.options()} --overlap {linking.min_overlap} --min-pixels {min_pixels}"
   with_tool(() => {
-    ran = run_with_rulings(options, crowd.file(), crowd.rulings_file(linking.rulings))
-    expect ran.exit_code == 0 and ran.stderr == ""
-    expect ran.stdout.lines().map(line => line.words().list().join(" "))
-      == report_model.lines(crowd, linking, min_pixels)
-        + report_model.ruling_lines(outlines, linking)
-
-    in_cells = rows_under("Cells", ran.stdout).flat_map(row => row[2..])
-    specks = rows_under("Specks", ran.stdout).map(row => row[0])
-    expect (in_cells + specks).sorted() == outlines.map(outline => outline.name()).sorted()
+    check_report(crowd)
+    check_report(crowd, linking)
+    check_report(crowd, linking, min_pixels)
   })
 }
 
