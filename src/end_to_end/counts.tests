@@ -2,8 +2,8 @@
 import server/scenarios { run_command }
 import ../main { with_tool }
 import ../sketches { Sketch, model_labels, outlines_of }
-import ./files { stack_of, tissue }
-import ./runs { output_of }
+import ./files { box, polygon, stack_of, tissue }
+import ./runs { output_of, printed }
 
 type Side = Int where 1 <= it <= 13
 
@@ -54,6 +54,41 @@ test "a range can be a single number" with scenarios {
   })
 }
 
+test "spaced frames count no cell in a gap, nor one that reaches in from it" with scenarios {
+  input = stack_of(5, [
+    box("in", 2, (2, 2), (5, 5)),
+    box("gap", 2, (10, 2), (13, 5)),
+    box("across", 2, (15, 8), (18, 10)),
+    box("narrow", 2, (18, 13), (18, 16)),
+  ])
+
+  with_tool(() => {
+    expect run_command("- --frame 8x20 --step 18x20", input: input) == printed("""
+      4 outlines, 4 cells, 2 counted, 0 links to review
+
+      Counts per volume
+      volume  x      y     slices  cells   um3  cells_per_mm3
+      d1r1c1  0-7    0-19  1-5         1   800        1250000
+      d1r1c2  18-19  0-19  1-5         1   200        5000000
+      total                            2  1000        2000000
+
+      Cells
+      cell      counted_in  outlines
+      across@2  -           across@2
+      gap@2     -           gap@2
+      in@2      d1r1c1      in@2
+      narrow@2  d1r1c2      narrow@2
+
+      Borderline decisions
+      cell      volume  decision  reason
+      across@2  d1r1c2  rejected  touches the forbidden line's left edge at (17, 8) in slice 2
+
+      Ambiguous links
+      none
+      """)
+  })
+}
+
 test "each cell is listed with its outlines, and the volume that counts it" with scenarios {
   with_tool(() => {
     expect output_of("--frame 100x100 --depth 1 --slices 2-4").contains("""
@@ -84,6 +119,118 @@ test "each borderline decision has its reason" with scenarios {
   })
 }
 
+test "a cell across the bottom edge, or across a corner, is counted by one frame" with scenarios {
+  input = stack_of(5, [box("low", 2, (3, 8), (6, 12)), box("corner", 5, (8, 8), (12, 12))])
+
+  with_tool(() => {
+    expect run_command("- --frame 10x10", input: input) == printed("""
+      2 outlines, 2 cells, 2 counted, 0 links to review
+
+      Counts per volume
+      volume  x      y      slices  cells   um3  cells_per_mm3
+      d1r1c1  0-9    0-9    1-5         0   500              0
+      d1r1c2  10-19  0-9    1-5         0   500              0
+      d1r2c1  0-9    10-19  1-5         2   500        4000000
+      d1r2c2  10-19  10-19  1-5         0   500              0
+      total                             2  2000        1000000
+
+      Cells
+      cell      counted_in  outlines
+      low@2     d1r2c1      low@2
+      corner@5  d1r2c1      corner@5
+
+      Borderline decisions
+      cell      volume  decision  reason
+      low@2     d1r1c1  rejected  touches the forbidden line's bottom edge at (3, 10) in slice 2
+      low@2     d1r2c1  counted   reaches the accepting top edge
+      corner@5  d1r1c1  rejected  touches the forbidden line's bottom edge at (8, 10) in slice 5
+      corner@5  d1r1c2  rejected  touches the forbidden line's left edge at (9, 8) in slice 5
+      corner@5  d1r2c1  counted   reaches the accepting top edge; reaches the accepting right edge
+      corner@5  d1r2c2  rejected  touches the forbidden line's left edge at (9, 10) in slice 5
+
+      Ambiguous links
+      none
+      """)
+  })
+}
+
+test "the line's extensions reject a hook and a curl" with scenarios {
+  input = stack_of(5, [
+    polygon("hook", 2, [(14, 12), (14, 5), (7, 5), (14, 5)]),
+    polygon("curl", 5, [(7, 5), (14, 5), (14, 14), (7, 14), (14, 14), (14, 5)]),
+  ])
+
+  with_tool(() => {
+    expect run_command("- --frame 10x10", input: input) == printed("""
+      2 outlines, 2 cells, 2 counted, 0 links to review
+
+      Counts per volume
+      volume  x      y      slices  cells   um3  cells_per_mm3
+      d1r1c1  0-9    0-9    1-5         1   500        2000000
+      d1r1c2  10-19  0-9    1-5         0   500              0
+      d1r2c1  0-9    10-19  1-5         1   500        2000000
+      d1r2c2  10-19  10-19  1-5         0   500              0
+      total                             2  2000        1000000
+
+      Cells
+      cell    counted_in  outlines
+      hook@2  d1r1c1      hook@2
+      curl@5  d1r2c1      curl@5
+
+      Borderline decisions
+      cell    volume  decision  reason
+      hook@2  d1r1c1  counted   reaches the accepting right edge
+      hook@2  d1r1c2  rejected  touches the forbidden line's left edge at (9, 5) in slice 2
+      hook@2  d1r2c2  rejected  touches the forbidden line's upward extension at (9, 5) in slice 2
+      curl@5  d1r1c1  rejected  touches the forbidden line's downward extension at (9, 14) in slice 5
+      curl@5  d1r1c2  rejected  touches the forbidden line's left edge at (9, 5) in slice 5
+      curl@5  d1r2c1  counted   reaches the accepting right edge
+      curl@5  d1r2c2  rejected  touches the forbidden line's left edge at (9, 14) in slice 5
+
+      Ambiguous links
+      none
+      """)
+  })
+}
+
+test "lobes that only meet in a deeper volume are counted once" with scenarios {
+  input = stack_of(4, [
+    box("left", 2, (2, 5), (4, 7)),
+    box("right", 2, (13, 5), (15, 7)),
+    box("base", 3, (2, 5), (15, 7)),
+  ])
+
+  with_tool(() => {
+    expect run_command("- --frame 10x20 --depth 2", input: input) == printed("""
+      3 outlines, 1 cell, 1 counted, 2 links to review
+
+      Counts per volume
+      volume  x      y     slices  cells   um3  cells_per_mm3
+      d1r1c1  0-9    0-19  1-2         1   400        2500000
+      d1r1c2  10-19  0-19  1-2         0   400              0
+      d2r1c1  0-9    0-19  3-4         0   400              0
+      d2r1c2  10-19  0-19  3-4         0   400              0
+      total                            1  1600         625000
+
+      Cells
+      cell    counted_in  outlines
+      left@2  d1r1c1      left@2 right@2 base@3
+
+      Borderline decisions
+      cell    volume  decision  reason
+      left@2  d1r1c1  counted   first appears here, and goes on below these slices
+      left@2  d1r1c2  rejected  has a lobe beyond the forbidden line, at (2, 5) in slice 2
+      left@2  d2r1c1  rejected  first appears in slice 2, above these slices
+      left@2  d2r1c2  rejected  first appears in slice 2, above these slices
+
+      Ambiguous links
+      first    second  shared_pixels  treated_as  reason
+      left@2   base@3  9              one cell    the second overlaps several outlines above
+      right@2  base@3  9              one cell    the second overlaps several outlines above
+      """)
+  })
+}
+
 test "a cell in the far corner of the largest image is linked, and counted once" with scenarios {
   input = `{"image": {"width": 100000000, "height": 100000000, "slices": 100000000,`
     + `"pixel_um": 1000000, "slice_um": 1000000}, "outlines": [`
@@ -104,8 +251,8 @@ test "any tiling prints counts that add up to the model's cells, in any order of
 ) with scenarios {
   var outlines = List<Text>()
   for index, sketch in sketches.first_items(8) {
-    points = sketch.points().map(((x, y)) => "[{x}, {y}]").join(", ")
-    outlines.push("\{\"id\": \"{index}\", \"slice\": {sketch.slice}, \"points\": [{points}]}")
+    points = sketch.points().map(((x, y)) => (Int(x), Int(y)))
+    outlines.push(polygon("{index}", sketch.slice, points))
   }
 
   command = "- --frame {width}x{height} --depth {depth}"

@@ -7,10 +7,14 @@ pub fn stack_of(slices: Int, outlines: [Text], side: Int = 20) -> Text {
   "\{\"image\": \{{image}, \"slices\": {slices}}, \"outlines\": [{outlines.join(", ")}]}"
 }
 
+pub fn polygon(id: Str, slice: Int, points: [(Int, Int)]) -> Text {
+  pairs = points.map(((x, y)) => "[{x}, {y}]").join(", ")
+  "\{\"id\": \"{id}\", \"slice\": {slice}, \"points\": [{pairs}]}"
+}
+
 // An outline that's a rectangle, from one corner to the other.
 pub fn box(id: Str, slice: Int, from: (Int, Int), to: (Int, Int)) -> Text {
-  points = "[{from.0}, {from.1}], [{to.0}, {from.1}], [{to.0}, {to.1}], [{from.0}, {to.1}]"
-  "\{\"id\": \"{id}\", \"slice\": {slice}, \"points\": [{points}]}"
+  polygon(id, slice, [from, (to.0, from.1), to, (from.0, to.1)])
 }
 
 pub fn dot(id: Str, slice: Int, at: (Int, Int)) -> Text { box(id, slice, at, at) }

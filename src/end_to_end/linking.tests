@@ -53,6 +53,44 @@ test "ambiguous links are listed, with how they were counted" with scenarios {
   })
 }
 
+test "a second tracing is listed, and a link has each reason that applies" with scenarios {
+  input = stack_of(5, [
+    box("top", 2, (2, 2), (11, 5)),
+    box("wide", 3, (2, 2), (5, 5)),
+    box("thin", 3, (11, 2), (14, 5)),
+    box("once", 2, (2, 10), (5, 13)),
+    box("again", 2, (4, 10), (7, 13)),
+    box("beside", 2, (7, 10), (10, 13)),
+  ])
+
+  with_tool(() => {
+    expect run_command("-", input: input) == printed("""
+      6 outlines, 4 cells, 4 counted, 3 links to review
+
+      Counts per volume
+      volume  x     y     slices  cells   um3  cells_per_mm3
+      d1r1c1  0-19  0-19  1-5         4  2000        2000000
+      total                           4  2000        2000000
+
+      Cells
+      cell      counted_in  outlines
+      again@2   d1r1c1      again@2
+      beside@2  d1r1c1      beside@2
+      once@2    d1r1c1      once@2
+      top@2     d1r1c1      top@2 thin@3 wide@3
+
+      Borderline decisions
+      none
+
+      Ambiguous links
+      first    second  shared_pixels  treated_as  reason
+      again@2  once@2  8              two cells   may be one cell traced twice
+      top@2    thin@3  4              one cell    the first overlaps several outlines below; they share less than half of the smaller one
+      top@2    wide@3  16             one cell    the first overlaps several outlines below
+      """)
+  })
+}
+
 test "half of the smaller outline links, and two ends that share less are listed" with scenarios {
   input = stack_of(5, [
     box("a", 2, (2, 2), (5, 5)),

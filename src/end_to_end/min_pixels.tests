@@ -1,7 +1,7 @@
 // --min-pixels, and the specks that it leaves out.
 import server/scenarios { run_command }
 import ../main { with_tool }
-import ./files { box, dot, stack_of }
+import ./files { box, dot, polygon, stack_of }
 import ./runs { printed, run_with_rulings }
 
 // A cell that narrows to one pixel in its middle slice.
@@ -79,6 +79,41 @@ test "an outline is measured by the pixels that it covers, and one with exactly 
       outline  pixels
       five@2   5
       slant@4  5
+      """)
+  })
+}
+
+test "an outline that goes around twice, crosses itself or curls is measured by what it covers"
+    with scenarios {
+  input = stack_of(5, [
+    polygon("twice", 2, [(2, 2), (6, 2), (6, 6), (2, 6), (2, 2), (6, 2), (6, 6), (2, 6)]),
+    polygon("bow", 2, [(10, 2), (14, 6), (14, 2), (10, 6)]),
+    polygon("cup", 2, [(2, 10), (3, 10), (3, 13), (7, 13), (7, 10), (8, 10), (8, 14), (2, 14)]),
+  ])
+
+  with_tool(() => {
+    expect run_command("- --min-pixels 26", input: input) == printed("""
+      3 outlines, 1 cell, 1 counted, 0 links to review, 2 specks left out
+
+      Counts per volume
+      volume  x     y     slices  cells   um3  cells_per_mm3
+      d1r1c1  0-19  0-19  1-5         1  2000         500000
+      total                           1  2000         500000
+
+      Cells
+      cell   counted_in  outlines
+      cup@2  d1r1c1      cup@2
+
+      Borderline decisions
+      none
+
+      Ambiguous links
+      none
+
+      Specks
+      outline  pixels
+      bow@2    17
+      twice@2  25
       """)
   })
 }

@@ -49,6 +49,16 @@ test "--min-pixels is a whole number from 1 to 100,000,000" with scenarios {
   })
 }
 
+test "a step that's less than the frame is refused" with scenarios {
+  input = stack_of(5, [box("a", 2, (2, 2), (5, 5))])
+  with_tool(() => {
+    expect run_command("- --frame 10x10 --step 10x9", input: input) == CommandResult {
+      exit_code: 2,
+      stderr: "cellcount: --step is less than the frame's size, so frames would overlap\n",
+    }
+  })
+}
+
 test "no option can be given twice, even with the same value" with scenarios {
   options = [
     ("--frame", "50x50"),
@@ -109,6 +119,14 @@ test "an id that would look like another is refused, with or without a ruling" w
     expect ran.exit_code == 1 and ran.stdout == ""
     expect ran.stderr.contains("slice 2") and ran.stderr.contains("U+200E")
     expect run_with_rulings("", input, `{"cut": [["a@2", "b@3"]]}`) == ran
+  })
+}
+
+test "an id with a private-use character that the report can't print is refused" with scenarios {
+  input = stack_of(5, [box(`a\udbff\ude80`, 2, (2, 2), (5, 5))])
+  with_tool(() => {
+    ran = run_command("-", input: input)
+    expect ran.exit_code == 1 and ran.stdout == "" and ran.stderr.contains("U+10FE80")
   })
 }
 
