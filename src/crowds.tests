@@ -6,10 +6,10 @@ import random
 import ./axis { Length }
 import ./frame { Span, Volume }
 import ./layout { Layout, Spacing }
+import ./link_model { shared_pixels }
 import ./links { Linking }
 import ./pixels { Point }
 import ./rulings { Rulings }
-import ./sketches { shared_pixels }
 import ./specimen { Image, Outline }
 
 pub const image = Image { width: 48, height: 36, slices: 9, pixel_um: 2.0, slice_um: 3.0 }

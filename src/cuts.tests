@@ -1,6 +1,7 @@
 import ./crowds { Crowd }
+import ./link_model { is_linked_or_joined, model_labels }
 import ./links { Linking }
-import ./sketches { is_linked_or_joined, model_labels, rectangle }
+import ./sketches { rectangle }
 
 fn refusal(outlines: [Outline], linking: Linking) -> Text? {
   found = links.overlaps(outlines, 2, linking)

@@ -1,8 +1,8 @@
 // A slow, plain account of which pairs of outlines need review, from the rules in the README and
 // NOTES.md.
+import ./link_model { is_linked, model_labels, pixel_set, shared_pixels }
 import ./links { Linking }
 import ./review { Doubt }
-import ./sketches { is_linked, model_labels, pixel_set, shared_pixels }
 import ./specimen { Outline }
 
 // Returns the indexes of each doubtful pair, with its doubts.

@@ -1,5 +1,6 @@
 import ./crowds { Crowd }
-import ./sketches { Sketch, is_linked, model_labels, outlines_of, rectangle, shared_pixels }
+import ./link_model { is_linked, model_labels, shared_pixels }
+import ./sketches { Sketch, outlines_of, rectangle }
 
 fn groups(outlines: [Outline], linking: Linking = Linking {}) -> List<List<Size>> {
   cells(outlines, overlaps(outlines, 2, linking), linking.rulings).map(cell => cell.outlines)

@@ -5,24 +5,13 @@ import ./decision_model { is_counted, pixels_of }
 import ./decisions { Pixel }
 import ./doubt_model { doubtful_pairs }
 import ./frame { Volume }
+import ./link_model { model_labels, pixel_set, shared_pixels }
 import ./links { Linking }
 import ./review { Doubt }
-import ./sketches { model_labels, pixel_set, shared_pixels }
 import ./specimen { Outline }
+import ./speck_model { speck_marks }
 
 data PlainCell { names: List<Text>, pixels: List<Pixel> }
-
-// Whether each outline is in a cell whose outlines are all small, and have no join.
-fn speck_marks(outlines: [Outline], linking: Linking, min_pixels: Length) -> List<Bool> {
-  labels = model_labels(outlines, linking)
-  var kept = Set<Int>()
-  for index, outline in outlines {
-    is_joined = linking.rulings.any(((a, b), ruling) => ruling is :join and [a, b].has(index))
-    if is_joined or pixel_set(outline.runs).size >= min_pixels { kept.add(labels[index]) }
-  }
-
-  labels.map(label => not kept.has(label))
-}
 
 // `asked` is none for a run with neither --overlap nor --rulings.
 pub fn lines(crowd: Crowd, asked: Linking?, min_pixels: Length?) -> List<Text> {

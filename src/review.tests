@@ -1,9 +1,10 @@
 import ./crowds { Crowd }
 import ./doubt_model { doubtful_pairs }
+import ./link_model { shared_pixels }
 import ./links { Linking, Percent }
 import ./pixels { Coordinate }
 import ./rulings { Ruling }
-import ./sketches { Sketch, outlines_of, rectangle, shared_pixels }
+import ./sketches { Sketch, outlines_of, rectangle }
 
 fn find(
   outlines: [Outline],

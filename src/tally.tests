@@ -1,5 +1,6 @@
 import ./layout { Layout, Spacing }
-import ./sketches { Sketch, image, model_labels, outlines_of }
+import ./link_model { model_labels }
+import ./sketches { Sketch, image, outlines_of }
 
 type Side = Int where 1 <= it <= 13
 

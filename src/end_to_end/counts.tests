@@ -1,7 +1,8 @@
 // Frames, the counts and densities in them, and the reasons for borderline decisions.
 import server/scenarios { run_command }
+import ../link_model { model_labels }
 import ../main { with_tool }
-import ../sketches { Sketch, model_labels, outlines_of }
+import ../sketches { Sketch, outlines_of }
 import ./files { box, polygon, stack_of, tissue }
 import ./runs { output_of, printed }
 

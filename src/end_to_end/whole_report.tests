@@ -1,10 +1,10 @@
 // Generated crowds, whose whole reports are compared with the models, and with each other.
 import server/scenarios { run_command }
 import ../crowds { Crowd }
+import ../link_model { model_labels }
 import ../links { Linking }
 import ../main { with_tool }
 import ../report_model
-import ../sketches { model_labels }
 import ./runs { rows_under, run_with_rulings }
 
 type MinPixels = Int where 1 <= it <= 40
