@@ -1,11 +1,12 @@
 import ./crowds { Crowd }
 import ./link_model { is_linked_or_joined, model_labels }
 import ./links { Linking }
+import ./pipeline { cells_of, overlaps_of }
 import ./sketches { rectangle }
 
 fn refusal(outlines: [Outline], linking: Linking) -> Text? {
-  found = links.overlaps(outlines, 2, linking)
-  cells = links.cells(outlines, found, linking.rulings)
+  found = overlaps_of(outlines, linking)
+  cells = cells_of(outlines, linking)
   check(outlines, found, linking.rulings, cells) catch e { return e.message }
   none
 }

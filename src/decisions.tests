@@ -4,7 +4,7 @@ import ./crowds { Crowd }
 import ./decision_model { is_inside, is_on_line, pixels_of }
 import ./frame { Span }
 import ./layout { Layout, Spacing }
-import ./links
+import ./pipeline { cells_of }
 import ./pixels { fill }
 import ./sketches { Sketch, image, outlines_of }
 import ./specimen { Outline }
@@ -91,8 +91,7 @@ test "crowds give every kind of reason" {
   for seed in 0..40 {
     crowd = Crowd(seed)
     grid = crowd.layout.grid(crowds.image)
-    outlines = crowd.outlines()
-    for cell in links.cells(outlines, links.overlaps(outlines, 1)) {
+    for cell in cells_of(crowd.outlines()) {
       for decision in borderline(grid, crowds.image, cell.runs) {
         given.add(decision.verdict.reason())
       }
@@ -118,9 +117,7 @@ test "scattered pixels' decisions match the model too" (seed: Int) {
 }
 
 fn check_decisions(grid: Grid, bounds: Image, outlines: [Outline]) {
-  for cell in links.cells(outlines, links.overlaps(outlines, 1)) {
-    check_cell(grid, bounds, cell.runs)
-  }
+  for cell in cells_of(outlines) { check_cell(grid, bounds, cell.runs) }
 }
 
 fn check_cell(grid: Grid, bounds: Image, cell: [Run]) {

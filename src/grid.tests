@@ -1,7 +1,7 @@
 import ./frame { Span }
 import ./pixels { Point, fill }
+import ./sketches { Small }
 
-type Small = Int where 0 <= it <= 11
 type Side = Int where 1 <= it <= 5
 
 const image = Span { first: 0, last: 11 }

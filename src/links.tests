@@ -1,9 +1,10 @@
 import ./crowds { Crowd }
 import ./link_model { is_linked, model_labels, shared_pixels }
+import ./pipeline { cells_of }
 import ./sketches { Sketch, outlines_of, rectangle }
 
 fn groups(outlines: [Outline], linking: Linking = Linking {}) -> List<List<Size>> {
-  cells(outlines, overlaps(outlines, 2, linking), linking.rulings).map(cell => cell.outlines)
+  cells_of(outlines, linking).map(cell => cell.outlines)
 }
 
 test "one shared pixel links adjacent slices, and lying side by side doesn't" {
@@ -86,11 +87,12 @@ fn check_overlaps(outlines: [Outline], linking: Linking = Linking {}) {
   }
 
   expect overlaps(outlines, 2, linking) == expected
+  expect overlaps(outlines, 1, linking) == expected.filter(overlap => overlap.slices_apart <= 1)
 }
 
 fn check_cells(outlines: [Outline], linking: Linking = Linking {}) {
   labels = model_labels(outlines, linking)
-  found = cells(outlines, overlaps(outlines, 2, linking), linking.rulings)
+  found = cells_of(outlines, linking)
   expect found.sum(cell => cell.outlines.size) == outlines.size
   expect found.map(cell => cell.outlines[0]).is_sorted()
   for cell in found {

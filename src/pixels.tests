@@ -1,7 +1,6 @@
 import random
 import tasks
-
-type Small = Int where 0 <= it <= 11
+import ./sketches { Small }
 
 fn picture(points: [Point]) -> Text {
   runs = fill(1, points)

@@ -2,6 +2,7 @@ import ./crowds { Crowd }
 import ./doubt_model { doubtful_pairs }
 import ./link_model { shared_pixels }
 import ./links { Linking, Percent }
+import ./pipeline { cells_of, overlaps_of }
 import ./pixels { Coordinate }
 import ./rulings { Ruling }
 import ./sketches { Sketch, outlines_of, rectangle }
@@ -11,8 +12,8 @@ fn find(
   linking: Linking = Linking {},
   min_pixels: Length = 1,
 ) -> List<Ambiguity> {
-  overlaps = links.overlaps(outlines, reach, linking)
-  cells = links.cells(outlines, overlaps, linking.rulings)
+  overlaps = overlaps_of(outlines, linking)
+  cells = cells_of(outlines, linking)
   ambiguities(outlines, overlaps, cells, linking.rulings, min_pixels)
 }
 

@@ -3,7 +3,9 @@ import ./axis { Length }
 import ./pixels { Point }
 import ./specimen { Image, Outline }
 
+// A pixel's column or row in `image`.
 pub type Small = Int where 0 <= it <= 11
+
 pub type Slice = Int where 1 <= it <= 4
 type Corner = Int where 0 <= it <= 7
 type Offset = Int where 0 <= it <= 4

@@ -1,8 +1,9 @@
 import ./links { Linking }
+import ./pipeline { cells_of }
 import ./sketches { rectangle }
 
 fn specks_of(outlines: [Outline], min_pixels: Length, rulings: Rulings = Rulings()) -> List<Size> {
-  cells = links.cells(outlines, links.overlaps(outlines, 1, Linking { rulings }), rulings)
+  cells = cells_of(outlines, Linking { rulings })
   find(outlines, cells, min_pixels, rulings).keys()
 }
 

@@ -1,5 +1,6 @@
 import ./layout { Layout, Spacing }
 import ./link_model { model_labels }
+import ./pipeline { cells_of }
 import ./sketches { Sketch, image, outlines_of }
 
 type Side = Int where 1 <= it <= 13
@@ -17,6 +18,5 @@ test "any tiling counts as many cells as there are" (
     depth: Spacing { size: depth },
   }.grid(image)
 
-  cells = links.cells(outlines, links.overlaps(outlines, 1))
-  expect tally(grid, cells).values().sum() == Set.of(model_labels(outlines)).size
+  expect tally(grid, cells_of(outlines)).values().sum() == Set.of(model_labels(outlines)).size
 }
