@@ -1,11 +1,11 @@
 // Everything that's found out about one specimen under one layout.
-import ./axis { Length }
 import ./cuts
 import ./decisions { may_be_cut_off }
 import ./frame { counts }
 import ./grid { Grid, Place }
 import ./layout { Layout }
 import ./links { Cell, Linking }
+import ./pixels { MinArea }
 import ./review { Ambiguity }
 import ./rulings { Rulings, are_about }
 import ./specimen { Specimen }
@@ -28,7 +28,7 @@ pub fn Census.new(
   take specimen: Specimen,
   layout: Layout,
   linking: Linking,
-  min_pixels: Length,
+  min_pixels: MinArea,
 ) -> Census {
   proved require are_about(linking.rulings, specimen.outlines)
 

@@ -1,8 +1,9 @@
 // Refuses a cut whose outlines are still one cell, and says what holds them together.
 import graph
+import ./input { Invalid }
 import ./links { Cell, Overlap, are_one_cell }
 import ./rulings { Rulings, are_about }
-import ./specimen { Invalid, Outline }
+import ./specimen { Outline }
 
 // Whether a chain of links and joins connects two outlines that are cut.
 pub spec fn are_contradicted(found: [Overlap], rulings: Rulings) -> Bool {

@@ -3,8 +3,8 @@
 import ./frame { Volume, counts }
 import ./grid { Grid, Place }
 import ./pixels { Run }
+import ./rejection_runs { RejectionRuns }
 import ./specimen { Image }
-import ./suspects { Suspects }
 
 pub data Decision { place: Place, verdict: Verdict }
 pub type Verdict = counted(List<Closeness>) | rejected(Rejection)
@@ -105,7 +105,7 @@ pub fn borderline(grid: Grid, image: Image, cell: [Run]) -> List<Decision> {
   // Deeper layers reject the cell for its first slice, so they need none of its runs.
   first_layer = grid.layers.find(first_slice, first_slice)
   in_first_layer = cell.filter(run => grid.layers.find(run.slice, run.slice) == first_layer)
-  searched = Suspects(grid, in_first_layer)
+  searched = RejectionRuns(grid, in_first_layer)
   var decisions = List<Decision>()
   places = places_met(grid, cell)
   for index, place in places {

@@ -5,8 +5,10 @@ import system
 import ./axis { Length }
 import ./census { Census }
 import ./frame { Span }
+import ./input
 import ./layout { Layout, Spacing }
 import ./links { Linking, Percent }
+import ./pixels { MinArea }
 import ./report
 import ./rulings
 import ./specimen
@@ -22,7 +24,7 @@ data Options {
   slices: Span?,         // count in only these slices, numbered from 1
   overlap: Percent = 0,  // the percentage of the smaller outline that a link needs
   rulings: cli.File?,    // pairs of outlines to join or cut, as JSON
-  min_pixels: Length?,   // leave out, and list, the cells whose outlines all cover fewer pixels
+  min_pixels: MinArea?,  // leave out, and list, the cells whose outlines all cover fewer pixels
 } where step is none or frame is not none, "--step needs --frame"
 
 Options is cli.Cli {
@@ -87,7 +89,7 @@ fn main() -> u8 {
   options = cli.read<Options>("cellcount", reject_repeats: true) catch e { return cli.report(e) }
   output = run(options) catch e {
     return match e {
-      specimen.Invalid(invalid) => report_error(1, invalid.message)
+      input.Invalid(invalid) => report_error(1, invalid.message)
       layout.Misfit(misfit) => report_error(2, misfit.message)
       io.Error(unreadable) => report_error(2, "{unreadable}")
     }

@@ -6,6 +6,9 @@ pub const max_coordinate = 100_000_000
 pub type Coordinate = Int where 0 <= it <= max_coordinate
 pub type Point = (Coordinate, Coordinate)
 
+// The area, in pixels, that an outline needs in order not to be small. It's set by --min-pixels.
+pub type MinArea = Int where 1 <= it <= 100_000_000
+
 // The pixels from left to right, both included, in one row of one slice.
 pub data Run { slice: Coordinate, y: Coordinate, left: Coordinate, right: Coordinate }
   where left <= right

@@ -1,5 +1,4 @@
 // The report that the plain models expect for a crowd, with one space between columns.
-import ./axis { Length }
 import ./crowds { Crowd, image }
 import ./decision_model { is_counted, pixels_of }
 import ./decisions { Pixel }
@@ -7,6 +6,7 @@ import ./doubt_model { doubtful_pairs }
 import ./frame { Volume }
 import ./link_model { model_labels, pixel_set, shared_pixels }
 import ./links { Linking }
+import ./pixels { MinArea }
 import ./review { Doubt }
 import ./specimen { Outline }
 import ./speck_model { speck_marks }
@@ -14,7 +14,7 @@ import ./speck_model { speck_marks }
 data PlainCell { names: List<Text>, pixels: List<Pixel> }
 
 // `asked` is none for a run with neither --overlap nor --rulings.
-pub fn lines(crowd: Crowd, asked: Linking?, min_pixels: Length?) -> List<Text> {
+pub fn lines(crowd: Crowd, asked: Linking?, min_pixels: MinArea?) -> List<Text> {
   linking = asked else Linking {}
   outlines = crowd.outlines()
   is_speck = speck_marks(outlines, linking, min_pixels else 1)
@@ -142,7 +142,7 @@ fn link_lines(
   outlines: [Outline],
   linking: Linking,
   is_speck: [Bool],
-  min_pixels: Length,
+  min_pixels: MinArea,
 ) -> List<Text> {
   labels = model_labels(outlines, linking)
   pairs = doubtful_pairs(outlines, linking, min_pixels)

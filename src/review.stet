@@ -1,7 +1,6 @@
 // Finds the overlaps where linking, or not linking, may have changed the count.
-import ./axis { Length }
 import ./links { Cell, Overlap, are_one_cell, pixel_count }
-import ./pixels
+import ./pixels { MinArea }
 import ./rulings { Rulings }
 import ./specimen { Outline }
 
@@ -188,7 +187,7 @@ pub fn ambiguities(
   overlaps: [Overlap],
   cells: [Cell],
   rulings: Rulings,
-  min_pixels: Length,
+  min_pixels: MinArea,
 ) -> List<Ambiguity> {
   proved require every overlap in overlaps { overlap.is_real(outlines, reach) }
   proved require links.has_no_pair_twice(overlaps), links.is_partition(cells, outlines)
@@ -252,7 +251,7 @@ fn standings_of(
   outlines: [Outline],
   overlaps: [Overlap],
   cells: [Cell],
-  min_pixels: Length,
+  min_pixels: MinArea,
 ) -> List<Standing> {
   proved require links.is_partition(cells, outlines)
   claim result.size == outlines.size

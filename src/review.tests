@@ -1,3 +1,4 @@
+import ./axis { Length }
 import ./crowds { Crowd }
 import ./doubt_model { doubtful_pairs }
 import ./link_model { shared_pixels }
@@ -10,14 +11,14 @@ import ./sketches { Sketch, outlines_of, rectangle }
 fn find(
   outlines: [Outline],
   linking: Linking = Linking {},
-  min_pixels: Length = 1,
+  min_pixels: MinArea = 1,
 ) -> List<Ambiguity> {
   overlaps = overlaps_of(outlines, linking)
   cells = cells_of(outlines, linking)
   ambiguities(outlines, overlaps, cells, linking.rulings, min_pixels)
 }
 
-fn listed(outlines: [Outline], linking: Linking = Linking {}, min_pixels: Length = 1) -> Text {
+fn listed(outlines: [Outline], linking: Linking = Linking {}, min_pixels: MinArea = 1) -> Text {
   find(outlines, linking, min_pixels)
     .map(found => {
       pair = outlines[found.overlap.upper].id + outlines[found.overlap.lower].id
@@ -117,7 +118,7 @@ test "a join that isn't a link makes no branch, and leaves its ends loose" {
     == "ac gap"
 }
 
-fn check_doubts(outlines: [Outline], linking: Linking = Linking {}, min_pixels: Length = 1) {
+fn check_doubts(outlines: [Outline], linking: Linking = Linking {}, min_pixels: MinArea = 1) {
   expect find(outlines, linking, min_pixels)
       .map(found => (Int(found.overlap.upper), Int(found.overlap.lower), found.doubts))
     == doubtful_pairs(outlines, linking, min_pixels)

@@ -1,6 +1,7 @@
 // Reads and checks the user's answers about which outlines are one cell.
 import json { Json }
-import ./specimen { Invalid, Outline }
+import ./input { Invalid }
+import ./specimen { Outline }
 
 pub type Ruling = join | cut
 

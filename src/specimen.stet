@@ -1,6 +1,7 @@
 // Reads and checks the file of traced outlines.
 import json { Json }
 import ./axis { Length }
+import ./input { Invalid }
 import ./pixels { Point, Run }
 
 // From a picometer to a meter, so that no volume rounds to zero or overflows.
@@ -46,8 +47,6 @@ pub spec fn is_sorted_by_slice(outlines: [Outline]) -> Bool {
 pub spec fn Outline.lies_in(self, image: Image) -> Bool {
   @runs.size > 0 and every run in @runs { run.slice == @slice and image.holds(run) }
 }
-
-pub data Invalid { message: Text }
 
 pub fn parse(source: [u8]) -> Specimen {
   file = json.decode_strict<TracingFile>(source) catch e { fail Invalid { message: "{e}" } }

@@ -1,11 +1,11 @@
 // A slow, plain account of which outlines are specks, from the rules in the README and NOTES.md.
-import ./axis { Length }
 import ./link_model { model_labels, pixel_set }
 import ./links { Linking }
+import ./pixels { MinArea }
 import ./specimen { Outline }
 
 // Whether each outline is in a cell whose outlines are all small, and have no join.
-pub fn speck_marks(outlines: [Outline], linking: Linking, min_pixels: Length) -> List<Bool> {
+pub fn speck_marks(outlines: [Outline], linking: Linking, min_pixels: MinArea) -> List<Bool> {
   labels = model_labels(outlines, linking)
   var kept = Set<Int>()
   for index, outline in outlines {

@@ -1,7 +1,6 @@
 // Finds the cells that are too small to count. Their outlines are the specks.
-import ./axis { Length }
 import ./links { Cell, Overlap, are_one_cell, pixel_count }
-import ./pixels
+import ./pixels { MinArea }
 import ./rulings { Rulings }
 import ./specimen { Outline }
 
@@ -36,7 +35,7 @@ spec fn is_joined(index: Int, rulings: Rulings) -> Bool {
   any pair, ruling in rulings { ruling is :join and (pair.0 == index or pair.1 == index) }
 }
 
-pub fn find(outlines: [Outline], cells: [Cell], min_pixels: Length, rulings: Rulings) -> Specks {
+pub fn find(outlines: [Outline], cells: [Cell], min_pixels: MinArea, rulings: Rulings) -> Specks {
   proved require links.is_partition(cells, outlines)
   claim are_specks_of(result, cells, outlines, min_pixels, rulings)
 
@@ -53,7 +52,7 @@ pub fn find(outlines: [Outline], cells: [Cell], min_pixels: Length, rulings: Rul
   specks
 }
 
-fn droppable_outlines(outlines: [Outline], min_pixels: Length, rulings: Rulings) -> Set<Size> {
+fn droppable_outlines(outlines: [Outline], min_pixels: MinArea, rulings: Rulings) -> Set<Size> {
   claim every index: Size {
     result.has(index) == is_droppable(index, outlines, min_pixels, rulings)
   }

@@ -2,13 +2,13 @@ import ./links { Linking }
 import ./pipeline { cells_of }
 import ./sketches { rectangle }
 
-fn specks_of(outlines: [Outline], min_pixels: Length, rulings: Rulings = Rulings()) -> List<Size> {
+fn specks_of(outlines: [Outline], min_pixels: MinArea, rulings: Rulings = Rulings()) -> List<Size> {
   cells = cells_of(outlines, Linking { rulings })
   find(outlines, cells, min_pixels, rulings).keys()
 }
 
 // These cover 5, 6, 1 and 4 pixels, and none is linked to another.
-fn specks_under(min_pixels: Length, rulings: Rulings = Rulings()) -> List<Size> {
+fn specks_under(min_pixels: MinArea, rulings: Rulings = Rulings()) -> List<Size> {
   outlines = [
     Outline { id: "slant", slice: 1, runs: pixels.fill(1, [(0, 0), (4, 4)]) },
     rectangle("six", 3, (0, 0), (2, 1)),

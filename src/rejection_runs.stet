@@ -33,7 +33,7 @@ type Strip {
   by_row: Map<Size, List<Size>> = Map(),  // level with each frame, or with its bottom edge
 }
 
-pub type Suspects {
+pub type RejectionRuns {
   pub readonly runs: List<Run>,
   strips: Map<Size, Strip>,
   leftward: Records,
@@ -41,10 +41,10 @@ pub type Suspects {
 }
 
 // `runs` are those that a cell has in one layer of the grid.
-pub fn Suspects.new(grid: Grid, take runs: List<Run>) -> Suspects {
+pub fn RejectionRuns.new(grid: Grid, take runs: List<Run>) -> RejectionRuns {
   claim result.runs == old runs and result.is_for(grid)
 
-  Suspects {
+  RejectionRuns {
     strips: strips_of(grid, runs),
     leftward: leftward_records(runs),
     downward: downward_records(grid, runs),
@@ -52,7 +52,7 @@ pub fn Suspects.new(grid: Grid, take runs: List<Run>) -> Suspects {
   }
 }
 
-pub spec fn Suspects.is_for(self, grid: Grid) -> Bool {
+pub spec fn RejectionRuns.is_for(self, grid: Grid) -> Bool {
   are_leftward(@leftward, @runs) and are_downward(@downward, grid, @runs)
 }
 
@@ -127,7 +127,7 @@ fn strips_of(grid: Grid, runs: [Run]) -> Map<Size, Strip> {
 // Returns some of the runs, in their order. Among them is the first to touch each part of the
 // frame's forbidden line, and the first that the frame forbids. That they're the first is only
 // tested.
-pub fn Suspects.at(self, grid: Grid, place: Place) -> List<Run> {
+pub fn RejectionRuns.at(self, grid: Grid, place: Place) -> List<Run> {
   proved require @is_for(grid), grid.has(place)
   proved require every run in @runs {
     grid.volume(place).slices.first <= run.slice <= grid.volume(place).slices.last
