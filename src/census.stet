@@ -3,8 +3,9 @@ import ./cuts
 import ./decisions { may_be_cut_off }
 import ./frame { counts }
 import ./grid { Grid, Place }
+import ./grouping { Cell }
 import ./layout { Layout }
-import ./links { Cell, Linking }
+import ./links { Linking }
 import ./pixels { MinArea }
 import ./review { Ambiguity }
 import ./rulings { Rulings, are_about }
@@ -45,7 +46,7 @@ pub fn Census.new(
       and specks.are_specks_of(result.specks, result.cells, outlines, min_pixels, linking.rulings)
       and every cell in result.cells {
         cell.is_made_of(outlines, outlines.size)
-          and links.breaks_no_chain(cell.outlines, found, linking.rulings)
+          and grouping.breaks_no_chain(cell.outlines, found, linking.rulings)
           and cell.is_connected(found, linking.rulings)
       }
   }
@@ -72,7 +73,7 @@ pub fn Census.new(
   // No ruling is contradicted.
   claim if succeeds {
     identical(result.rulings, linking.rulings) and every pair, ruling in linking.rulings {
-      links.are_one_cell(result.cells, pair.0, pair.1) == (ruling is :join)
+      grouping.are_one_cell(result.cells, pair.0, pair.1) == (ruling is :join)
     }
   }
 
@@ -117,7 +118,7 @@ pub fn Census.new(
 
   grid = layout.grid(specimen.image)
   var overlaps = links.overlaps(specimen.outlines, review.reach, linking)
-  groups = links.cells(specimen.outlines, overlaps, linking.rulings)
+  groups = grouping.cells(specimen.outlines, overlaps, linking.rulings)
   prove every cell in groups {
     cell.runs.size > 0 and every run in cell.runs { specimen.image.holds(run) }
   }
@@ -136,8 +137,8 @@ pub fn Census.new(
     ambiguities, overlaps, specimen.outlines, cells, linking.rulings, min_pixels,
   ) by {
     prove every overlap in overlaps {
-      links.are_one_cell(cells, overlap.upper, overlap.lower)
-        == links.are_one_cell(with_specks, overlap.upper, overlap.lower)
+      grouping.are_one_cell(cells, overlap.upper, overlap.lower)
+        == grouping.are_one_cell(with_specks, overlap.upper, overlap.lower)
     }
   }
 

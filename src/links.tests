@@ -1,3 +1,4 @@
+// Tests links.stet together with grouping.stet, since a link shows in the cells that it makes.
 import ./crowds { Crowd }
 import ./link_model { is_linked, model_labels, shared_pixels }
 import ./pipeline { cells_of }

@@ -1,6 +1,7 @@
 // Makes overlaps and cells from outlines by the real code, as `Census.new` does, for the tests of
 // each later step.
-import ./links { Cell, Linking, Overlap }
+import ./grouping { Cell }
+import ./links { Linking, Overlap }
 import ./review
 import ./specimen { Outline }
 
@@ -10,5 +11,5 @@ pub fn overlaps_of(outlines: [Outline], linking: Linking = Linking {}) -> List<O
 
 // The cuts aren't checked, and no specks are left out.
 pub fn cells_of(outlines: [Outline], linking: Linking = Linking {}) -> List<Cell> {
-  links.cells(outlines, overlaps_of(outlines, linking), linking.rulings)
+  grouping.cells(outlines, overlaps_of(outlines, linking), linking.rulings)
 }

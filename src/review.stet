@@ -1,5 +1,6 @@
 // Finds the overlaps where linking, or not linking, may have changed the count.
-import ./links { Cell, Overlap, are_one_cell, pixel_count }
+import ./grouping { Cell, are_one_cell }
+import ./links { Overlap, pixel_count }
 import ./pixels { MinArea }
 import ./rulings { Rulings }
 import ./specimen { Outline }
@@ -160,7 +161,7 @@ pub proof fn breaks_are_doubts(
     overlap.is_real(outlines, reach) and if overlap.is_link { overlap.slices_apart == 1 }
   }
 
-  require every cell in cells { links.breaks_no_chain(cell.outlines, overlaps, rulings) }
+  require every cell in cells { grouping.breaks_no_chain(cell.outlines, overlaps, rulings) }
   require every index in 0..outlines.size { cells.count(cell => cell.outlines.has(index)) <= 1 }
   claim lists_breaks(listed, overlaps, outlines, cells, rulings)
 
@@ -190,7 +191,7 @@ pub fn ambiguities(
   min_pixels: MinArea,
 ) -> List<Ambiguity> {
   proved require every overlap in overlaps { overlap.is_real(outlines, reach) }
-  proved require links.has_no_pair_twice(overlaps), links.is_partition(cells, outlines)
+  proved require links.has_no_pair_twice(overlaps), grouping.is_partition(cells, outlines)
   claim lists_doubts(result, overlaps, outlines, cells, rulings, min_pixels)
 
   standings = standings_of(outlines, overlaps, cells, min_pixels)
@@ -253,7 +254,7 @@ fn standings_of(
   cells: [Cell],
   min_pixels: MinArea,
 ) -> List<Standing> {
-  proved require links.is_partition(cells, outlines)
+  proved require grouping.is_partition(cells, outlines)
   claim result.size == outlines.size
   claim every i, standing in result {
     standing.area == pixel_count(outlines[i])
@@ -268,7 +269,7 @@ fn standings_of(
       and every k, cell in cells { cell.outlines.has(i) == (standing.cell == k) }
   }
 
-  cell_of = links.cell_indexes(outlines, cells)
+  cell_of = grouping.cell_indexes(outlines, cells)
   var standings = List.filled_by(outlines.size, i => Standing {
     area: pixels.area(outlines[i].runs),
     cell: cell_of[i],

@@ -1,5 +1,6 @@
 // Finds the cells that are too small to count. Their outlines are the specks.
-import ./links { Cell, Overlap, are_one_cell, pixel_count }
+import ./grouping { Cell, are_one_cell }
+import ./links { Overlap, pixel_count }
 import ./pixels { MinArea }
 import ./rulings { Rulings }
 import ./specimen { Outline }
@@ -36,12 +37,12 @@ spec fn is_joined(index: Int, rulings: Rulings) -> Bool {
 }
 
 pub fn find(outlines: [Outline], cells: [Cell], min_pixels: MinArea, rulings: Rulings) -> Specks {
-  proved require links.is_partition(cells, outlines)
+  proved require grouping.is_partition(cells, outlines)
   claim are_specks_of(result, cells, outlines, min_pixels, rulings)
 
   droppable = droppable_outlines(outlines, min_pixels, rulings)
   is_left_out = cells.map(cell => cell.outlines.all(index => droppable.has(index)))
-  cell_of = links.cell_indexes(outlines, cells)
+  cell_of = grouping.cell_indexes(outlines, cells)
   var specks = Specks()
   for index, cell in cell_of {
     invariant every i: Size { specks.has(i) == (i < index and is_left_out[cell_of[i]]) }

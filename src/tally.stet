@@ -1,7 +1,7 @@
 // Adds up the cells that each volume counts.
 import ./frame { counts }
 import ./grid { Grid, Place }
-import ./links { Cell }
+import ./grouping { Cell }
 
 // A volume that counts no cell has no entry.
 pub fn tally(grid: Grid, cells: [Cell]) -> Map<Place, Int> {
