@@ -7,8 +7,22 @@ import ./pixels { Point, Run }
 // From a picometer to a meter, so that no volume rounds to zero or overflows.
 pub type Micrometers = F64 where 0.000001 <= it <= 1000000.0, "must be from 0.000001 to 1000000"
 
-// A tab or a line break is blank too, but is left for `Specimen.of` to refuse by its code.
-type Id = Text where not it.is_blank() or first_unprintable(it) is not none, "can't be blank"
+// An id is valid if it has neither of these faults, and no other outline in its slice has it.
+type IdFault = unprintable(Char) | blank
+
+// The report's tables drop or replace an unprintable character, so two outlines could be shown as
+// one name. That fault comes first, so a lone tab is refused by its code.
+fn fault_in_id(id: Str) -> IdFault? {
+  if id.chars.first_where(char => char.is_unsafe_to_print()) is some(char) {
+    return :unprintable(char)
+  }
+
+  if id.is_blank() { :blank } else { none }
+}
+
+// A blank id is refused as it's read, since only its place in the file can point to it. The others
+// are refused as a `Fault`, whose message needs the rest of the outline.
+type Id = Text where fault_in_id(it) is not some(:blank), "can't be blank"
 
 type Points = List<Point> where it.size > 0, "needs at least one point"
 
@@ -53,14 +67,11 @@ pub fn parse(source: [u8]) -> Specimen {
   Specimen.of(file)
 }
 
-// The report's tables drop or replace such a character, so two outlines could be shown as one name.
-fn first_unprintable(id: Str) -> Char? { id.chars.first_where(char => char.is_unsafe_to_print()) }
-
-// Whether every point is inside the image, every id can be printed, and no slice has an id twice.
+// Whether every point is inside the image, no id has a fault, and no slice has an id twice.
 spec fn is_valid(tracings: [Tracing], image: Image) -> Bool {
   every j, tracing in tracings {
     tracing.slice <= image.slices
-      and first_unprintable(tracing.id) is none
+      and fault_in_id(tracing.id) is none
       and (every point in tracing.points { point.0 < image.width and point.1 < image.height })
       and every i in 0..j {
         tracings[i].slice != tracing.slice or tracings[i].id != tracing.id
@@ -99,10 +110,9 @@ fn Specimen.of(file: TracingFile) -> Specimen {
       }
     }
 
-    check_id(tracing)
-    if problem_with(tracing, file.image) is some(problem) { refuse(tracing, problem) }
-    if not seen.add((tracing.slice, tracing.id)) {
-      refuse(tracing, "another outline in that slice has the same id")
+    is_repeat = not seen.add((tracing.slice, tracing.id))
+    if tracing.fault(file.image, is_repeat) is some(fault) {
+      fail Invalid { message: fault.message(tracing, file.image) }
     }
 
     runs = pixels.fill(tracing.slice, tracing.points)
@@ -113,18 +123,31 @@ fn Specimen.of(file: TracingFile) -> Specimen {
   Specimen { image: file.image, outlines }
 }
 
-fn check_id(tracing: Tracing) {
-  char = first_unprintable(tracing.id) else return
-  problem = "has U+{Int(char).hex(4).upper_ascii()}, which the report can't print"
-  fail Invalid { message: "an id in slice {tracing.slice} {problem}: {tracing.id}" }
+// Why a well-formed outline is refused.
+type Fault = unprintable_id(Char) | past_last_slice | outside(Point) | repeated_id
+
+fn Tracing.fault(self, image: Image, is_repeat: Bool) -> Fault? {
+  if fault_in_id(@id) is some(:unprintable(char)) { return :unprintable_id(char) }
+  if @slice > image.slices { return :past_last_slice }
+  if @points.first_where(((x, y)) => x >= image.width or y >= image.height) is some(point) {
+    return :outside(point)
+  }
+
+  if is_repeat { :repeated_id } else { none }
 }
 
-fn problem_with(tracing: Tracing, image: Image) -> Text? {
-  if tracing.slice > image.slices { return "the image's last slice is {image.slices}" }
-  (x, y) = try tracing.points.first_where(((x, y)) => x >= image.width or y >= image.height)
-  "({x}, {y}) is outside the image, which ends at ({image.width - 1}, {image.height - 1})"
-}
-
-fn refuse(tracing: Tracing, problem: Str) {
-  fail Invalid { message: "outline {tracing.id}@{tracing.slice}: {problem}" }
+fn Fault.message(self, tracing: Tracing, image: Image) -> Text {
+  outline = "outline {tracing.id}@{tracing.slice}"
+  match self {
+    :unprintable_id(char) => {
+      code = "U+{Int(char).hex(4).upper_ascii()}"
+      "an id in slice {tracing.slice} has {code}, which the report can't print: {tracing.id}"
+    }
+    :past_last_slice => "{outline}: the image's last slice is {image.slices}"
+    :outside((x, y)) => {
+      corner = "({image.width - 1}, {image.height - 1})"
+      "{outline}: ({x}, {y}) is outside the image, which ends at {corner}"
+    }
+    :repeated_id => "{outline}: another outline in that slice has the same id"
+  }
 }

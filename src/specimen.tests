@@ -87,6 +87,27 @@ test "an id that can't be printed is refused by its slice and its first such cha
   }
 }
 
+test "a blank id is refused by its place in the file, before any earlier outline's fault" {
+  blank = `{"id": "ID", "slice": 1, "points": [[0, 0]]}`.replace("ID", each("", " ", `\u00a0`))
+  earlier = each(
+    `{"id": "a", "slice": 1, "points": [[0, 0]]}`,
+    `{"id": "a", "slice": 3, "points": [[0, 0]]}`,
+    `{"id": "\t", "slice": 1, "points": [[0, 0]]}`,
+  )
+
+  expect refusal(file_of([earlier, blank])) == `"outlines[1].id": can't be blank`
+}
+
+test "an outline with several faults is refused for its id's characters, its slice or its points" {
+  expect refusal(file_of([`{"id": "\t", "slice": 3, "points": [[8, 0]]}`]))
+    .starts_with("an id in slice 3 has U+0009")
+  expect refusal(file_of([`{"id": "a", "slice": 3, "points": [[8, 0]]}`]))
+    == "outline a@3: the image's last slice is 2"
+
+  dot = `{"id": "a", "slice": 1, "points": [[0, 0]]}`
+  expect refusal(file_of([dot, dot.replace("[0, 0]", "[8, 0]")])).contains("outside the image")
+}
+
 test "a pixel needs a real size" {
   source = file_of([]).replace("0.5", each("0", "-1", "1e300", `"NaN"`))
   expect refusal(source).contains("image.pixel_um")
