@@ -1,4 +1,5 @@
 // Everything that's found out about one specimen under one layout.
+import ./breaks
 import ./cuts
 import ./decisions { may_be_cut_off }
 import ./frame { counts }
@@ -7,7 +8,7 @@ import ./grouping { Cell }
 import ./layout { Layout }
 import ./links { Linking }
 import ./pixels { MinArea }
-import ./review { Ambiguity }
+import ./review { Ambiguity, Evidence }
 import ./rulings { Rulings, are_about }
 import ./specimen { Specimen }
 import ./specks { Specks }
@@ -103,9 +104,13 @@ pub fn Census.new(
   claim if succeeds {
     outlines = result.specimen.outlines
     in_cells = found.filter(overlap => specks.are_clear_of(result.specks, overlap))
-    review.lists_doubts(
-      result.ambiguities, in_cells, outlines, result.cells, linking.rulings, min_pixels,
-    )
+    review.lists_doubts(result.ambiguities, Evidence {
+      outlines,
+      overlaps: in_cells,
+      cells: result.cells,
+      rulings: linking.rulings,
+      min_pixels,
+    })
   }
 
   // No cell begins or ends against an outline in the next slice without a word, since that's how
@@ -113,7 +118,13 @@ pub fn Census.new(
   claim if succeeds {
     in_cells = found.filter(overlap => specks.are_clear_of(result.specks, overlap))
     outlines = result.specimen.outlines
-    review.lists_breaks(result.ambiguities, in_cells, outlines, result.cells, linking.rulings)
+    breaks.are_listed(result.ambiguities, Evidence {
+      outlines,
+      overlaps: in_cells,
+      cells: result.cells,
+      rulings: linking.rulings,
+      min_pixels,
+    })
   }
 
   grid = layout.grid(specimen.image)
@@ -129,23 +140,32 @@ pub fn Census.new(
   left_out = specks.find(specimen.outlines, groups, min_pixels, linking.rulings)
   overlaps.retain(overlap => not left_out.has(overlap.upper) and not left_out.has(overlap.lower))
   prove identical(overlaps, found.filter(overlap => specks.are_clear_of(left_out, overlap)))
-  ambiguities = review.ambiguities(specimen.outlines, overlaps, groups, linking.rulings, min_pixels)
+  ambiguities = review.ambiguities(Evidence {
+    outlines: specimen.outlines,
+    overlaps,
+    cells: groups,
+    rulings: linking.rulings,
+    min_pixels,
+  })
 
   spec with_specks = groups
   cells = specks.cells_without(left_out, groups)
-  prove review.lists_doubts(
-    ambiguities, overlaps, specimen.outlines, cells, linking.rulings, min_pixels,
-  ) by {
+  spec evidence = Evidence {
+    outlines: specimen.outlines,
+    overlaps,
+    cells,
+    rulings: linking.rulings,
+    min_pixels,
+  }
+
+  prove review.lists_doubts(ambiguities, evidence) by {
     prove every overlap in overlaps {
       grouping.are_one_cell(cells, overlap.upper, overlap.lower)
         == grouping.are_one_cell(with_specks, overlap.upper, overlap.lower)
     }
   }
 
-  proof review.breaks_are_doubts(
-    ambiguities, overlaps, specimen.outlines, cells, linking.rulings, min_pixels,
-  )
-
+  proof breaks.are_shortfalls(ambiguities, evidence)
   prove if layout.tiles_everything() {
     every cell in cells { grid.covers(cell.runs) and grid.home(cell.runs) is not none }
   }

@@ -1,4 +1,5 @@
-// Finds the overlaps where linking, or not linking, may have changed the count.
+// Finds the overlaps where linking, or not linking, may have changed the count. The code that runs
+// comes first, and then the terms that its claims use.
 import ./grouping { Cell, are_one_cell }
 import ./links { Overlap, pixel_count }
 import ./pixels { MinArea }
@@ -18,199 +19,73 @@ pub table Doubt | text: Str {
   shortfall     | "may be one cell with too little overlap"
 }
 
-pub data Ambiguity { overlap: Overlap, doubts: List<Doubt> }
+fn Doubt.applies(self, overlap: Overlap, upper: Standing, lower: Standing) -> Bool {
+  is_slight = 2 * overlap.shared_pixels < min(upper.area, lower.area)
+  are_two_cells = upper.cell != lower.cell
+  has_loose_end = upper.down.count == 0 or lower.up.count == 0
+  match self {
+    :split => overlap.is_link and upper.down.count > 1
+    :merge => overlap.is_link and lower.up.count > 1
+    :slight => overlap.is_link and is_slight
+    // Dust can lie where the slice is missing, so a link to a small outline doesn't count.
+    :gap => overlap.slices_apart == 2
+      and are_two_cells
+      and not upper.down.lead_to_large
+      and not lower.up.lead_to_large
+    // Neighbors often share the pixels of a border, so a slight overlap is no cause for doubt.
+    :duplicate => overlap.slices_apart == 0 and are_two_cells and not is_slight
+    :shortfall => overlap.slices_apart == 1 and are_two_cells and has_loose_end
+  }
+}
 
 // What one outline's links make of it.
-type Standing {
-  area: Int,
-  cell: Int,
-  links_up: Int = 0,
-  links_down: Int = 0,
-  has_large_above: Bool = false,  // it has a link up to an outline of at least `min_pixels`
-  has_large_below: Bool = false,  // the same, downward
+type Standing { area: Int, cell: Int, up: Links = Links {}, down: Links = Links {} }
+
+// An outline's links in one direction.
+type Links {
+  count: Int = 0,
+  lead_to_large: Bool = false,  // one of them leads to an outline of at least `min_pixels`
 }
 
-// What each doubt means. It believes the overlap's `shared_pixels`.
-spec fn Doubt.is_true_of(
-  self,
-  overlap: Overlap,
-  overlaps: [Overlap],
-  outlines: [Outline],
-  cells: [Cell],
-  min_pixels: Int,
-) -> Bool {
-  upper = outlines.get(overlap.upper) else return false
-  lower = outlines.get(overlap.lower) else return false
-  shares_half = 2 * overlap.shared_pixels >= min(pixel_count(upper), pixel_count(lower))
-  are_two_cells = not are_one_cell(cells, overlap.upper, overlap.lower)
-  has_link_down = any other in overlaps { other.is_link and other.upper == overlap.upper }
-  has_link_up = any other in overlaps { other.is_link and other.lower == overlap.lower }
-  match self {
-    :split => overlap.is_link and any other in overlaps {
-      other.is_link and other.upper == overlap.upper and other.lower != overlap.lower
-    }
-    :merge => overlap.is_link and any other in overlaps {
-      other.is_link and other.lower == overlap.lower and other.upper != overlap.upper
-    }
-    :slight => overlap.is_link and not shares_half
-    :gap => lower.slice == upper.slice + 2
-      and are_two_cells
-      and not links_down_to_large(overlaps, overlap.upper, outlines, min_pixels)
-      and not links_up_to_large(overlaps, overlap.lower, outlines, min_pixels)
-    :duplicate => lower.slice == upper.slice and are_two_cells and shares_half
-    :shortfall =>
-      lower.slice == upper.slice + 1 and are_two_cells and not (has_link_down and has_link_up)
-  }
+fn Links.add(edit self, other_area: Int, min_pixels: MinArea) {
+  @count += 1
+  if other_area >= min_pixels { @lead_to_large = true }
 }
 
-spec fn links_down_to_large(
-  overlaps: [Overlap],
-  outline: Int,
-  outlines: [Outline],
-  min_pixels: Int,
-) -> Bool {
-  any overlap in overlaps {
-    overlap.is_link and overlap.upper == outline and is_large(overlap.lower, outlines, min_pixels)
-  }
-}
-
-spec fn links_up_to_large(
-  overlaps: [Overlap],
-  outline: Int,
-  outlines: [Outline],
-  min_pixels: Int,
-) -> Bool {
-  any overlap in overlaps {
-    overlap.is_link and overlap.lower == outline and is_large(overlap.upper, outlines, min_pixels)
-  }
-}
-
-spec fn is_large(index: Int, outlines: [Outline], min_pixels: Int) -> Bool {
-  outlines.get(index) is some(outline) and pixel_count(outline) >= min_pixels
-}
-
-// Whether just the doubtful overlaps that have no ruling are listed, each with just the doubts that
-// are true of it.
-pub spec fn lists_doubts(
-  listed: [Ambiguity],
-  overlaps: [Overlap],
-  outlines: [Outline],
-  cells: [Cell],
-  rulings: Rulings,
-  min_pixels: Int,
-) -> Bool {
-  (every entry in listed {
-    overlaps.has(entry.overlap)
-      and not rulings.has((entry.overlap.upper, entry.overlap.lower))
-      and entry.doubts.size > 0
-      and every doubt: Doubt {
-        entry.doubts.has(doubt)
-          == doubt.is_true_of(entry.overlap, overlaps, outlines, cells, min_pixels)
-      }
-  })
-    and every overlap in overlaps {
-      every doubt: Doubt {
-        if doubt.is_true_of(overlap, overlaps, outlines, cells, min_pixels)
-            and not rulings.has((overlap.upper, overlap.lower)) {
-          any entry in listed { entry.overlap == overlap }
-        }
-      }
-    }
-}
-
-// Whether each overlap between adjacent slices is listed if a cell stops there, unless it has a
-// ruling.
-pub spec fn lists_breaks(
-  listed: [Ambiguity],
-  overlaps: [Overlap],
-  outlines: [Outline],
-  cells: [Cell],
-  rulings: Rulings,
-) -> Bool {
-  every overlap in overlaps {
-    every cell in cells {
-      if overlap.slices_apart == 1
-          and stops_at(cell, overlap, outlines)
-          and not rulings.has((overlap.upper, overlap.lower)) {
-        any entry in listed { entry.overlap == overlap }
-      }
-    }
-  }
-}
-
-// Whether the cell has one of the overlap's outlines, and nothing in the other one's slice.
-spec fn stops_at(cell: Cell, overlap: Overlap, outlines: [Outline]) -> Bool {
-  (cell.outlines.has(overlap.upper) and not has_slice_of(cell, overlap.lower, outlines))
-    or (cell.outlines.has(overlap.lower) and not has_slice_of(cell, overlap.upper, outlines))
-}
-
-spec fn has_slice_of(cell: Cell, other: Size, outlines: [Outline]) -> Bool {
-  any index in cell.outlines { outlines.get(index)?.slice == outlines.get(other)?.slice }
-}
-
-pub proof fn breaks_are_doubts(
-  listed: [Ambiguity],
-  overlaps: [Overlap],
-  outlines: [Outline],
-  cells: [Cell],
-  rulings: Rulings,
-  min_pixels: Int,
-) {
-  require lists_doubts(listed, overlaps, outlines, cells, rulings, min_pixels)
-  require every overlap in overlaps {
-    overlap.is_real(outlines, reach) and if overlap.is_link { overlap.slices_apart == 1 }
-  }
-
-  require every cell in cells { grouping.breaks_no_chain(cell.outlines, overlaps, rulings) }
-  require every index in 0..outlines.size { cells.count(cell => cell.outlines.has(index)) <= 1 }
-  claim lists_breaks(listed, overlaps, outlines, cells, rulings)
-
-  prove every index in 0..outlines.size {
-    every j, cell in cells {
-      every k, other in cells {
-        if cell.outlines.has(index) and other.outlines.has(index) { j == k }
-      }
-    }
-  }
-
-  // A link into the other slice would have put an outline of that slice in the cell.
-  prove every overlap in overlaps {
-    every cell in cells {
-      if overlap.slices_apart == 1 and stops_at(cell, overlap, outlines) {
-        Doubt.shortfall.is_true_of(overlap, overlaps, outlines, cells, min_pixels)
-      }
-    }
-  }
-}
-
-pub fn ambiguities(
+// All that doubts are judged on.
+pub data Evidence {
   outlines: [Outline],
   overlaps: [Overlap],
   cells: [Cell],
-  rulings: Rulings,
+  rulings: read Rulings,
   min_pixels: MinArea,
-) -> List<Ambiguity> {
-  proved require every overlap in overlaps { overlap.is_real(outlines, reach) }
-  proved require links.has_no_pair_twice(overlaps), grouping.is_partition(cells, outlines)
-  claim lists_doubts(result, overlaps, outlines, cells, rulings, min_pixels)
+}
 
-  standings = standings_of(outlines, overlaps, cells, min_pixels)
-  prove every overlap in overlaps {
+pub data Ambiguity { overlap: Overlap, doubts: List<Doubt> }
+
+pub fn ambiguities(evidence: Evidence) -> List<Ambiguity> {
+  proved require every overlap in evidence.overlaps { overlap.is_real(evidence.outlines, reach) }
+  proved require links.has_no_pair_twice(evidence.overlaps)
+  proved require grouping.is_partition(evidence.cells, evidence.outlines)
+  claim lists_doubts(result, evidence)
+
+  standings = standings_of(evidence)
+  prove every overlap in evidence.overlaps {
     every doubt: Doubt {
       doubt.applies(overlap, standings[overlap.upper], standings[overlap.lower])
-        == doubt.is_true_of(overlap, overlaps, outlines, cells, min_pixels)
+        == doubt.is_true_of(overlap, evidence)
     }
   } by {
-    counting_links_down(overlaps, overlap)
-    counting_links_up(overlaps, overlap)
+    counting_links(evidence, overlap, :down)
+    counting_links(evidence, overlap, :up)
     prove (standings[overlap.upper].cell == standings[overlap.lower].cell)
-        == are_one_cell(cells, overlap.upper, overlap.lower) by {
-      prove cells[standings[overlap.upper].cell].outlines.has(overlap.upper)
+        == are_one_cell(evidence.cells, overlap.upper, overlap.lower) by {
+      prove evidence.cells[standings[overlap.upper].cell].outlines.has(overlap.upper)
     }
   }
 
-  overlaps.filter_map(overlap => {
-    if rulings.has((overlap.upper, overlap.lower)) { return none }
+  evidence.overlaps.filter_map(overlap => {
+    if evidence.rulings.has((overlap.upper, overlap.lower)) { return none }
     upper = standings[overlap.upper]
     lower = standings[overlap.lower]
     doubts = Doubt.all.filter(doubt => doubt.applies(overlap, upper, lower))
@@ -218,57 +93,21 @@ pub fn ambiguities(
   })
 }
 
-spec fn links_down(overlaps: [Overlap], outline: Int) -> Int {
-  overlaps.count(overlap => overlap.is_link and overlap.upper == outline)
-}
-
-spec fn links_up(overlaps: [Overlap], outline: Int) -> Int {
-  overlaps.count(overlap => overlap.is_link and overlap.lower == outline)
-}
-
-proof fn counting_links_down(overlaps: [Overlap], overlap: Overlap) {
-  require links.has_no_pair_twice(overlaps), overlaps.has(overlap)
-  claim (links_down(overlaps, overlap.upper) == 0)
-    == every other in overlaps { not other.is_link or other.upper != overlap.upper }
-  claim if overlap.is_link {
-    (links_down(overlaps, overlap.upper) > 1) == any other in overlaps {
-      other.is_link and other.upper == overlap.upper and other.lower != overlap.lower
-    }
-  }
-}
-
-proof fn counting_links_up(overlaps: [Overlap], overlap: Overlap) {
-  require links.has_no_pair_twice(overlaps), overlaps.has(overlap)
-  claim (links_up(overlaps, overlap.lower) == 0)
-    == every other in overlaps { not other.is_link or other.lower != overlap.lower }
-  claim if overlap.is_link {
-    (links_up(overlaps, overlap.lower) > 1) == any other in overlaps {
-      other.is_link and other.lower == overlap.lower and other.upper != overlap.upper
-    }
-  }
-}
-
-fn standings_of(
-  outlines: [Outline],
-  overlaps: [Overlap],
-  cells: [Cell],
-  min_pixels: MinArea,
-) -> List<Standing> {
-  proved require grouping.is_partition(cells, outlines)
-  claim result.size == outlines.size
+fn standings_of(evidence: Evidence) -> List<Standing> {
+  proved require grouping.is_partition(evidence.cells, evidence.outlines)
+  claim result.size == evidence.outlines.size
   claim every i, standing in result {
-    standing.area == pixel_count(outlines[i])
-      and standing.links_down == links_down(overlaps, i)
-      and standing.links_up == links_up(overlaps, i)
-      and standing.has_large_below == links_down_to_large(overlaps, i, outlines, min_pixels)
-      and standing.has_large_above == links_up_to_large(overlaps, i, outlines, min_pixels)
+    standing.area == pixel_count(evidence.outlines[i])
+      and standing.up.agree_with(evidence.overlaps, i, :up, evidence)
+      and standing.down.agree_with(evidence.overlaps, i, :down, evidence)
   }
 
   claim every i, standing in result {
-    0 <= standing.cell < cells.size
-      and every k, cell in cells { cell.outlines.has(i) == (standing.cell == k) }
+    0 <= standing.cell < evidence.cells.size
+      and every k, cell in evidence.cells { cell.outlines.has(i) == (standing.cell == k) }
   }
 
+  Evidence { outlines, overlaps, cells, min_pixels, .. } = evidence
   cell_of = grouping.cell_indexes(outlines, cells)
   var standings = List.filled_by(outlines.size, i => Standing {
     area: pixels.area(outlines[i].runs),
@@ -277,39 +116,128 @@ fn standings_of(
 
   for done, overlap in overlaps {
     invariant every i, standing in standings {
-      standing.links_down == links_down(overlaps[..done], i)
-        and standing.links_up == links_up(overlaps[..done], i)
-        and standing.has_large_below
-          == links_down_to_large(overlaps[..done], i, outlines, min_pixels)
-        and standing.has_large_above == links_up_to_large(overlaps[..done], i, outlines, min_pixels)
+      standing.up.agree_with(overlaps[..done], i, :up, evidence)
+        and standing.down.agree_with(overlaps[..done], i, :down, evidence)
     }
 
     if not overlap.is_link { continue }
     Overlap { upper, lower, .. } = overlap
-    standings[upper].links_down += 1
-    standings[lower].links_up += 1
-    if standings[lower].area >= min_pixels { standings[upper].has_large_below = true }
-    if standings[upper].area >= min_pixels { standings[lower].has_large_above = true }
+    standings[upper].down.add(standings[lower].area, min_pixels)
+    standings[lower].up.add(standings[upper].area, min_pixels)
   }
 
   standings
 }
 
-fn Doubt.applies(self, overlap: Overlap, upper: Standing, lower: Standing) -> Bool {
-  is_slight = 2 * overlap.shared_pixels < min(upper.area, lower.area)
-  are_two_cells = upper.cell != lower.cell
-  has_loose_end = upper.links_down == 0 or lower.links_up == 0
+// The rest of this file says what the code above should find, without calling any of it.
+
+// Whether just the doubtful overlaps that have no ruling are listed, each with just the doubts that
+// are true of it.
+pub spec fn lists_doubts(listed: [Ambiguity], evidence: Evidence) -> Bool {
+  (every entry in listed {
+    evidence.overlaps.has(entry.overlap)
+      and not evidence.has_ruling(entry.overlap)
+      and entry.doubts.size > 0
+      and every doubt: Doubt {
+        entry.doubts.has(doubt) == doubt.is_true_of(entry.overlap, evidence)
+      }
+  })
+    and every overlap in evidence.overlaps {
+      every doubt: Doubt {
+        if doubt.is_true_of(overlap, evidence) and not evidence.has_ruling(overlap) {
+          any entry in listed { entry.overlap == overlap }
+        }
+      }
+    }
+}
+
+// What each doubt means. It believes the overlap's `shared_pixels`.
+pub spec fn Doubt.is_true_of(self, overlap: Overlap, evidence: Evidence) -> Bool {
+  upper = evidence.outlines.get(overlap.upper) else return false
+  lower = evidence.outlines.get(overlap.lower) else return false
+  shares_half = 2 * overlap.shared_pixels >= min(pixel_count(upper), pixel_count(lower))
+  are_two_cells = not are_one_cell(evidence.cells, overlap.upper, overlap.lower)
   match self {
-    :split => overlap.is_link and upper.links_down > 1
-    :merge => overlap.is_link and lower.links_up > 1
-    :slight => overlap.is_link and is_slight
-    // Dust can lie where the slice is missing, so a link to a small outline doesn't count.
-    :gap => overlap.slices_apart == 2
+    :split => evidence.is_branch(overlap, :down)
+    :merge => evidence.is_branch(overlap, :up)
+    :slight => overlap.is_link and not shares_half
+    :gap => lower.slice == upper.slice + 2
       and are_two_cells
-      and not upper.has_large_below
-      and not lower.has_large_above
-    // Neighbors often share the pixels of a border, so a slight overlap is no cause for doubt.
-    :duplicate => overlap.slices_apart == 0 and are_two_cells and not is_slight
-    :shortfall => overlap.slices_apart == 1 and are_two_cells and has_loose_end
+      and not evidence.links_to_large(evidence.overlaps, overlap.upper, :down)
+      and not evidence.links_to_large(evidence.overlaps, overlap.lower, :up)
+    :duplicate => lower.slice == upper.slice and are_two_cells and shares_half
+    :shortfall => lower.slice == upper.slice + 1
+      and are_two_cells
+      and not (evidence.has_link(overlap.upper, :down) and evidence.has_link(overlap.lower, :up))
   }
+}
+
+// A link can be followed either way, from the outline at its start to the one at its end.
+type Direction = up | down
+
+spec fn Direction.start(self, overlap: Overlap) -> Size {
+  if self is :down { overlap.upper } else { overlap.lower }
+}
+
+spec fn Direction.end(self, overlap: Overlap) -> Size {
+  if self is :down { overlap.lower } else { overlap.upper }
+}
+
+spec fn is_link_from(overlap: Overlap, outline: Int, direction: Direction) -> Bool {
+  overlap.is_link and direction.start(overlap) == outline
+}
+
+pub spec fn Evidence.has_ruling(self, overlap: Overlap) -> Bool {
+  @rulings.has((overlap.upper, overlap.lower))
+}
+
+spec fn Evidence.has_link(self, outline: Int, direction: Direction) -> Bool {
+  any overlap in @overlaps { is_link_from(overlap, outline, direction) }
+}
+
+// Whether the overlap is a link, and another one has the same start.
+spec fn Evidence.is_branch(self, overlap: Overlap, direction: Direction) -> Bool {
+  overlap.is_link and any other in @overlaps {
+    is_link_from(other, direction.start(overlap), direction)
+      and direction.end(other) != direction.end(overlap)
+  }
+}
+
+// Whether a link in `among` leads from the outline to one of at least `min_pixels`.
+spec fn Evidence.links_to_large(
+  self,
+  among: [Overlap],
+  outline: Int,
+  direction: Direction,
+) -> Bool {
+  any overlap in among {
+    is_link_from(overlap, outline, direction)
+      and @outlines.get(direction.end(overlap)) is some(other)
+      and pixel_count(other) >= @min_pixels
+  }
+}
+
+spec fn link_count(among: [Overlap], outline: Int, direction: Direction) -> Int {
+  among.count(overlap => is_link_from(overlap, outline, direction))
+}
+
+// Whether these are the links in `among` that lead from the outline.
+spec fn Links.agree_with(
+  self,
+  among: [Overlap],
+  outline: Int,
+  direction: Direction,
+  evidence: Evidence,
+) -> Bool {
+  @count == link_count(among, outline, direction)
+    and @lead_to_large == evidence.links_to_large(among, outline, direction)
+}
+
+// No pair is there twice, so the number of an outline's links tells whether it ends or branches.
+proof fn counting_links(evidence: Evidence, overlap: Overlap, direction: Direction) {
+  require links.has_no_pair_twice(evidence.overlaps), evidence.overlaps.has(overlap)
+
+  spec count = link_count(evidence.overlaps, direction.start(overlap), direction)
+  claim (count > 0) == evidence.has_link(direction.start(overlap), direction)
+  claim (overlap.is_link and count > 1) == evidence.is_branch(overlap, direction)
 }

@@ -15,7 +15,7 @@ fn find(
 ) -> List<Ambiguity> {
   overlaps = overlaps_of(outlines, linking)
   cells = cells_of(outlines, linking)
-  ambiguities(outlines, overlaps, cells, linking.rulings, min_pixels)
+  ambiguities(Evidence { outlines, overlaps, cells, rulings: linking.rulings, min_pixels })
 }
 
 fn listed(outlines: [Outline], linking: Linking = Linking {}, min_pixels: MinArea = 1) -> Text {
