@@ -43,10 +43,7 @@ pub proof fn are_shortfalls(listed: [Ambiguity], evidence: Evidence) {
     grouping.breaks_no_chain(cell.outlines, evidence.overlaps, evidence.rulings)
   }
 
-  require every index in 0..evidence.outlines.size {
-    evidence.cells.count(cell => cell.outlines.has(index)) <= 1
-  }
-
+  require grouping.are_disjoint(evidence.cells, evidence.outlines)
   claim are_listed(listed, evidence)
 
   prove every index in 0..evidence.outlines.size {

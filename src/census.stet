@@ -2,17 +2,16 @@
 import ./breaks
 import ./cuts
 import ./decisions { may_be_cut_off }
-import ./frame { counts }
 import ./grid { Grid, Place }
 import ./grouping { Cell }
 import ./layout { Layout }
-import ./links { Linking }
+import ./links { Linking, Overlap }
 import ./pixels { MinArea }
 import ./review { Ambiguity, Evidence }
 import ./rulings { Rulings, are_about }
 import ./specimen { Specimen }
 import ./specks { Specks }
-import ./tally
+import ./tally { is_counted_anywhere, is_counted_at, is_counted_at_most_once }
 
 // Only `Census.new` can make one, so its claims cover whatever is reported.
 pub type Census {
@@ -34,169 +33,46 @@ pub fn Census.new(
 ) -> Census {
   proved require are_about(linking.rulings, specimen.outlines)
 
-  // `min_pixels` has no part in these, so it can't change a cell, or which rulings are refused.
+  // This says 2, and not `review.reach`, so that a shorter reach, which would hide every missing
+  // slice, can't be proved. `min_pixels` has no part in it, so it can't change a cell or a refusal.
   spec found = links.overlaps((old specimen).outlines, 2, linking)
   spec cuts_hold = not cuts.are_contradicted(found, linking.rulings)
   claim succeeds == (layout.fits((old specimen).image) and cuts_hold)
+  claim if succeeds { result.is_as_asked(old specimen, layout, linking.rulings) }
+  claim if succeeds { result.has_whole_cells(found) and result.follows_rulings() }
+  claim if succeeds { result.leaves_out_just_specks(min_pixels) }
+  claim if succeeds { result.totals_its_cells() and result.counts_no_cell_twice() }
+  claim if layout.tiles_everything() and cuts_hold { succeeds and result.counts_every_cell() }
+  claim if succeeds { result.lists_for_review(found, min_pixels) }
 
-  // The frames are those that were asked for, and each cell is a whole cell of the specimen.
-  claim if succeeds {
-    outlines = result.specimen.outlines
-    identical(result.specimen, old specimen)
-      and layout.describes(result.grid, result.specimen.image)
-      and specks.are_specks_of(result.specks, result.cells, outlines, min_pixels, linking.rulings)
-      and every cell in result.cells {
-        cell.is_made_of(outlines, outlines.size)
-          and grouping.breaks_no_chain(cell.outlines, found, linking.rulings)
-          and cell.is_connected(found, linking.rulings)
-      }
-  }
-
-  // Nothing vanishes.
-  claim if succeeds {
-    specks.lose_nothing(result.specks, result.cells, result.specimen.outlines)
-  }
-
-  // An outline that's large enough is always in a cell, and by default they all are.
-  claim if succeeds {
-    every index, outline in result.specimen.outlines {
-      if min_pixels == 1 or links.pixel_count(outline) >= min_pixels {
-        any cell in result.cells { cell.outlines.has(index) }
-      }
-    }
-  }
-
-  // No speck is listed for review.
-  claim if succeeds {
-    every entry in result.ambiguities { specks.are_clear_of(result.specks, entry.overlap) }
-  }
-
-  // No ruling is contradicted.
-  claim if succeeds {
-    identical(result.rulings, linking.rulings) and every pair, ruling in linking.rulings {
-      grouping.are_one_cell(result.cells, pair.0, pair.1) == (ruling is :join)
-    }
-  }
-
-  // Each volume's total is the number of cells that the counting rule gives it.
-  claim if succeeds {
-    every place: Place {
-      (result.totals.get(place) else 0)
-        == result.cells.count(cell => is_counted_at(result.grid, place, cell))
-    }
-  }
-
-  // No cell is counted twice.
-  claim if succeeds {
-    result.totals.values().sum() <= result.cells.size
-      and every cell in result.cells { is_counted_at_most_once(result.grid, cell) }
-  }
-
-  // A tiling counts every cell.
-  claim if layout.tiles_everything() and cuts_hold {
-    succeeds and result.totals.values().sum() == result.cells.size and every cell in result.cells {
-      any place: Place { is_counted_at(result.grid, place, cell) }
-    }
-  }
-
-  // Every doubt about outlines that overlap within two slices is listed, unless they have a ruling
-  // or one is a speck.
-  claim if succeeds {
-    outlines = result.specimen.outlines
-    in_cells = found.filter(overlap => specks.are_clear_of(result.specks, overlap))
-    review.lists_doubts(result.ambiguities, Evidence {
-      outlines,
-      overlaps: in_cells,
-      cells: result.cells,
-      rulings: linking.rulings,
-      min_pixels,
-    })
-  }
-
-  // No cell begins or ends against an outline in the next slice without a word, since that's how
-  // one that's broken in two would look.
-  claim if succeeds {
-    in_cells = found.filter(overlap => specks.are_clear_of(result.specks, overlap))
-    outlines = result.specimen.outlines
-    breaks.are_listed(result.ambiguities, Evidence {
-      outlines,
-      overlaps: in_cells,
-      cells: result.cells,
-      rulings: linking.rulings,
-      min_pixels,
-    })
-  }
-
+  outlines = specimen.outlines
+  rulings = linking.rulings
   grid = layout.grid(specimen.image)
-  var overlaps = links.overlaps(specimen.outlines, review.reach, linking)
-  groups = grouping.cells(specimen.outlines, overlaps, linking.rulings)
-  prove every cell in groups {
-    cell.runs.size > 0 and every run in cell.runs { specimen.image.holds(run) }
-  }
 
-  cuts.check(specimen.outlines, overlaps, linking.rulings, groups)
+  // Cells are made, and cuts are checked, with the specks still in.
+  all_overlaps = links.overlaps(outlines, review.reach, linking)
+  all_cells = grouping.cells(outlines, all_overlaps, rulings)
+  cuts.check(outlines, all_overlaps, rulings, all_cells)
 
-  // Specks are linked only to each other, so dropping their overlaps takes no link from a cell.
-  left_out = specks.find(specimen.outlines, groups, min_pixels, linking.rulings)
-  overlaps.retain(overlap => not left_out.has(overlap.upper) and not left_out.has(overlap.lower))
-  prove identical(overlaps, found.filter(overlap => specks.are_clear_of(left_out, overlap)))
-  ambiguities = review.ambiguities(Evidence {
-    outlines: specimen.outlines,
-    overlaps,
-    cells: groups,
-    rulings: linking.rulings,
-    min_pixels,
-  })
+  left_out = specks.find(outlines, all_cells, min_pixels, rulings)
+  cells = specks.cells_without(left_out, all_cells)
+  overlaps = specks.overlaps_without(left_out, all_overlaps)
 
-  spec with_specks = groups
-  cells = specks.cells_without(left_out, groups)
-  spec evidence = Evidence {
-    outlines: specimen.outlines,
-    overlaps,
-    cells,
-    rulings: linking.rulings,
-    min_pixels,
-  }
-
-  prove review.lists_doubts(ambiguities, evidence) by {
-    prove every overlap in overlaps {
-      grouping.are_one_cell(cells, overlap.upper, overlap.lower)
-        == grouping.are_one_cell(with_specks, overlap.upper, overlap.lower)
-    }
-  }
-
+  evidence = Evidence { outlines, overlaps, cells, rulings, min_pixels }
+  ambiguities = review.ambiguities(evidence)
   proof breaks.are_shortfalls(ambiguities, evidence)
-  prove if layout.tiles_everything() {
-    every cell in cells { grid.covers(cell.runs) and grid.home(cell.runs) is not none }
-  }
-
-  prove every cell in cells { is_counted_at_most_once(grid, cell) } by {
-    prove every place: Place {
-      if is_counted_at(grid, place, cell) { grid.home(cell.runs) == place }
-    }
-  }
 
   totals = tally.tally(grid, cells)
-  Census { specimen, grid, rulings: linking.rulings, specks: left_out, cells, totals, ambiguities }
-}
+  proof cells_lie_in_the_image(specimen, cells)
+  proof tally.each_cell_has_one_home(grid, cells)
 
-spec fn is_counted_at(grid: Grid, place: Place, cell: Cell) -> Bool {
-  grid.has(place) and counts(grid.volume(place), cell.runs)
-}
-
-spec fn is_counted_at_most_once(grid: Grid, cell: Cell) -> Bool {
-  every place: Place {
-    every other: Place {
-      if is_counted_at(grid, place, cell) and is_counted_at(grid, other, cell) { place == other }
-    }
-  }
+  Census { specimen, grid, rulings, specks: left_out, cells, totals, ambiguities }
 }
 
 // How many counted cells are in slice 1 or reach the image's edge.
 pub fn Census.cut_off_count(self) -> Int {
   claim result == @cells.count(cell => {
-    may_be_cut_off(@specimen.image, cell.runs)
-      and any place: Place { is_counted_at(@grid, place, cell) }
+    may_be_cut_off(@specimen.image, cell.runs) and is_counted_anywhere(@grid, cell)
   })
 
   @cells.count(cell => {
@@ -206,3 +82,80 @@ pub fn Census.cut_off_count(self) -> Int {
 
 // A cell goes by the name of its first outline.
 pub fn Census.name_of(self, cell: Cell) -> Text { @specimen.outlines[cell.outlines[0]].name() }
+
+// The rest of this file serves the claims of `Census.new`. `found` is every overlap within two
+// slices, including those of specks.
+
+// The specimen and the rulings are those that were given, and the frames those that were asked for.
+spec fn Census.is_as_asked(self, specimen: Specimen, layout: Layout, rulings: Rulings) -> Bool {
+  identical(@specimen, specimen)
+    and identical(@rulings, rulings)
+    and layout.describes(@grid, @specimen.image)
+}
+
+// Each cell is all the outlines that chains of links and joins connect, with just their pixels.
+spec fn Census.has_whole_cells(self, found: [Overlap]) -> Bool {
+  every cell in @cells {
+    cell.is_made_of(@specimen.outlines, @specimen.outlines.size)
+      and grouping.breaks_no_chain(cell.outlines, found, @rulings)
+      and cell.is_connected(found, @rulings)
+  }
+}
+
+spec fn Census.follows_rulings(self) -> Bool {
+  every pair, ruling in @rulings {
+    grouping.are_one_cell(@cells, pair.0, pair.1) == (ruling is :join)
+  }
+}
+
+// The specks are those that the rule gives, and nothing else vanishes. An outline that's large
+// enough is always in a cell, and by default they all are.
+spec fn Census.leaves_out_just_specks(self, min_pixels: MinArea) -> Bool {
+  specks.are_specks_of(@specks, @cells, @specimen.outlines, min_pixels, @rulings)
+    and specks.lose_nothing(@specks, @cells, @specimen.outlines)
+    and every index, outline in @specimen.outlines {
+      if min_pixels == 1 or links.pixel_count(outline) >= min_pixels {
+        any cell in @cells { cell.outlines.has(index) }
+      }
+    }
+}
+
+// Each volume's total is the number of cells that the counting rule gives it.
+spec fn Census.totals_its_cells(self) -> Bool {
+  every place: Place {
+    (@totals.get(place) else 0) == @cells.count(cell => is_counted_at(@grid, place, cell))
+  }
+}
+
+spec fn Census.counts_no_cell_twice(self) -> Bool {
+  @totals.values().sum() <= @cells.size
+    and every cell in @cells { is_counted_at_most_once(@grid, cell) }
+}
+
+spec fn Census.counts_every_cell(self) -> Bool {
+  @totals.values().sum() == @cells.size
+    and every cell in @cells { is_counted_anywhere(@grid, cell) }
+}
+
+// Every doubt and every break is listed, unless the pair has a ruling or a speck, and no speck is.
+spec fn Census.lists_for_review(self, found: [Overlap], min_pixels: MinArea) -> Bool {
+  evidence = Evidence {
+    outlines: @specimen.outlines,
+    overlaps: specks.clear_overlaps(@specks, found),
+    cells: @cells,
+    rulings: @rulings,
+    min_pixels,
+  }
+
+  review.lists_doubts(@ambiguities, evidence)
+    and breaks.are_listed(@ambiguities, evidence)
+    and every entry in @ambiguities { specks.are_clear_of(@specks, entry.overlap) }
+}
+
+// This is why a grid that tiles the image covers every cell.
+proof fn cells_lie_in_the_image(specimen: Specimen, cells: [Cell]) {
+  require every cell in cells { cell.is_made_of(specimen.outlines, specimen.outlines.size) }
+  claim every cell in cells {
+    cell.runs.size > 0 and every run in cell.runs { specimen.image.holds(run) }
+  }
+}

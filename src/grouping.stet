@@ -26,6 +26,16 @@ pub spec fn is_partition(cells: [Cell], outlines: [Outline]) -> Bool {
     and every index in 0..outlines.size { cells.count(cell => cell.outlines.has(index)) == 1 }
 }
 
+// The same, except that an outline may be in no cell, as a speck is.
+pub spec fn are_disjoint(cells: [Cell], outlines: [Outline]) -> Bool {
+  (every cell in cells { cell.is_made_of(outlines, outlines.size) })
+    and every index in 0..outlines.size { cells.count(cell => cell.outlines.has(index)) <= 1 }
+}
+
+pub spec fn is_in_a_cell(cells: [Cell], index: Int) -> Bool {
+  cells.count(cell => cell.outlines.has(index)) > 0
+}
+
 // Whether the cell has one or more of the outlines before `end`, in order, and just their pixels.
 pub spec fn Cell.is_made_of(self, outlines: [Outline], end: Int) -> Bool {
   @outlines.size > 0
@@ -141,12 +151,14 @@ pub spec fn are_one_cell(cells: [Cell], a: Size, b: Size) -> Bool {
   any cell in cells { cell.outlines.has(a) and cell.outlines.has(b) }
 }
 
-// Returns the index of each outline's cell.
+// Returns the index of each outline's cell. The entry for an outline that's in none means nothing.
 pub fn cell_indexes(outlines: [Outline], cells: [Cell]) -> List<Size> {
-  proved require is_partition(cells, outlines)
+  proved require are_disjoint(cells, outlines)
   claim result.size == outlines.size
   claim every i, home in result {
-    home < cells.size and every k, cell in cells { cell.outlines.has(i) == (home == k) }
+    if is_in_a_cell(cells, i) {
+      home < cells.size and every k, cell in cells { cell.outlines.has(i) == (home == k) }
+    }
   }
 
   var indexes = List.filled(outlines.size, Size(0))

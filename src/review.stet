@@ -1,6 +1,6 @@
 // Finds the overlaps where linking, or not linking, may have changed the count. The code that runs
 // comes first, and then the terms that its claims use.
-import ./grouping { Cell, are_one_cell }
+import ./grouping { Cell, are_one_cell, is_in_a_cell }
 import ./links { Overlap, pixel_count }
 import ./pixels { MinArea }
 import ./rulings { Rulings }
@@ -66,7 +66,11 @@ pub data Ambiguity { overlap: Overlap, doubts: List<Doubt> }
 pub fn ambiguities(evidence: Evidence) -> List<Ambiguity> {
   proved require every overlap in evidence.overlaps { overlap.is_real(evidence.outlines, reach) }
   proved require links.has_no_pair_twice(evidence.overlaps)
-  proved require grouping.is_partition(evidence.cells, evidence.outlines)
+  proved require grouping.are_disjoint(evidence.cells, evidence.outlines)
+  proved require every overlap in evidence.overlaps {
+    is_in_a_cell(evidence.cells, overlap.upper) and is_in_a_cell(evidence.cells, overlap.lower)
+  }
+
   claim lists_doubts(result, evidence)
 
   standings = standings_of(evidence)
@@ -94,7 +98,7 @@ pub fn ambiguities(evidence: Evidence) -> List<Ambiguity> {
 }
 
 fn standings_of(evidence: Evidence) -> List<Standing> {
-  proved require grouping.is_partition(evidence.cells, evidence.outlines)
+  proved require grouping.are_disjoint(evidence.cells, evidence.outlines)
   claim result.size == evidence.outlines.size
   claim every i, standing in result {
     standing.area == pixel_count(evidence.outlines[i])
@@ -103,8 +107,10 @@ fn standings_of(evidence: Evidence) -> List<Standing> {
   }
 
   claim every i, standing in result {
-    0 <= standing.cell < evidence.cells.size
-      and every k, cell in evidence.cells { cell.outlines.has(i) == (standing.cell == k) }
+    if is_in_a_cell(evidence.cells, i) {
+      0 <= standing.cell < evidence.cells.size
+        and every k, cell in evidence.cells { cell.outlines.has(i) == (standing.cell == k) }
+    }
   }
 
   Evidence { outlines, overlaps, cells, min_pixels, .. } = evidence

@@ -76,10 +76,6 @@ fn droppable_outlines(outlines: [Outline], min_pixels: MinArea, rulings: Rulings
   found
 }
 
-pub spec fn are_clear_of(specks: Specks, overlap: Overlap) -> Bool {
-  not specks.has(overlap.upper) and not specks.has(overlap.lower)
-}
-
 // Whether each outline is either a speck or in exactly one cell, and never both.
 pub spec fn lose_nothing(specks: Specks, cells: [Cell], outlines: [Outline]) -> Bool {
   every index in 0..outlines.size {
@@ -112,4 +108,21 @@ pub fn cells_without(specks: Specks, take cells: List<Cell>) -> List<Cell> {
 
   cells.retain(cell => not specks.has(cell.outlines[0]))
   cells
+}
+
+pub spec fn are_clear_of(specks: Specks, overlap: Overlap) -> Bool {
+  not specks.has(overlap.upper) and not specks.has(overlap.lower)
+}
+
+pub spec fn clear_overlaps(specks: Specks, found: [Overlap]) -> [Overlap] {
+  found.filter(overlap => are_clear_of(specks, overlap))
+}
+
+// Drops the overlaps that have a speck. Specks are linked only to each other, so that takes no link
+// from a cell that stays.
+pub fn overlaps_without(specks: Specks, take found: List<Overlap>) -> List<Overlap> {
+  claim identical(result, clear_overlaps(specks, old found))
+
+  found.retain(overlap => not specks.has(overlap.upper) and not specks.has(overlap.lower))
+  found
 }
