@@ -161,6 +161,15 @@ pub fn cell_indexes(outlines: [Outline], cells: [Cell]) -> List<Size> {
     }
   }
 
+  // No outline is in two cells, so no entry is written twice.
+  prove every i in 0..outlines.size {
+    every j, cell in cells {
+      every k, other in cells {
+        if cell.outlines.has(i) and other.outlines.has(i) { j == k }
+      }
+    }
+  }
+
   var indexes = List.filled(outlines.size, Size(0))
   for index, cell in cells {
     invariant every i, home in indexes {
@@ -169,7 +178,14 @@ pub fn cell_indexes(outlines: [Outline], cells: [Cell]) -> List<Size> {
       }
     }
 
-    for outline in cell.outlines { indexes[outline] = index }
+    spec before = indexes
+    for done, outline in cell.outlines {
+      invariant every i, home in indexes {
+        home == if cell.outlines[..done].has(i) { index } else { before[i] }
+      }
+
+      indexes[outline] = index
+    }
   }
 
   indexes

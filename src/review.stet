@@ -179,7 +179,7 @@ pub spec fn Doubt.is_true_of(self, overlap: Overlap, evidence: Evidence) -> Bool
 }
 
 // A link can be followed either way, from the outline at its start to the one at its end.
-type Direction = up | down
+spec type Direction = up | down
 
 spec fn Direction.start(self, overlap: Overlap) -> Size {
   if self is :down { overlap.upper } else { overlap.lower }
