@@ -172,6 +172,7 @@ pub fn cell_indexes(outlines: [Outline], cells: [Cell]) -> List<Size> {
 
   var indexes = List.filled(outlines.size, Size(0))
   for index, cell in cells {
+    // The outlines of the cells so far have their entries.
     invariant every i, home in indexes {
       every k in 0..index {
         if cells[k].outlines.has(i) { home == k }

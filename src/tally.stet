@@ -21,11 +21,7 @@ pub spec fn is_counted_at_most_once(grid: Grid, cell: Cell) -> Bool {
 
 // Only a cell's home counts it, and a cell that the grid covers has one.
 pub proof fn each_cell_has_one_home(grid: Grid, cells: [Cell]) {
-  claim every cell in cells { is_counted_at_most_once(grid, cell) } by {
-    prove every place: Place {
-      if is_counted_at(grid, place, cell) { grid.home(cell.runs) == place }
-    }
-  }
+  claim every cell in cells { is_counted_at_most_once(grid, cell) }
 
   claim every cell in cells {
     if cell.runs.size > 0 and grid.covers(cell.runs) { is_counted_anywhere(grid, cell) }
