@@ -1,23 +1,66 @@
 # cellcount
 
-Applies a microscopist's counting frame to traced cell outlines. It links outlines between slices
-into cells, and counts each cell in the volume where it first appears, so none is counted twice.
+cellcount counts the cells in a stack of microscope slices, and works out how many there are per cubic
+millimeter. You give it the outlines that you traced in each slice.
 
-    stet build    # writes tmp/main
+Counting outlines would give too many, since one cell shows in several slices, and can lie across the
+border between two fields. So cellcount links overlapping outlines into cells, and applies a
+microscopist's counting frame, which gives each cell to one field, at the depth where it first appears.
+It explains each borderline decision, and lists the doubtful links for you to review.
+
+## A first count
+
+Run these in the project's folder. The first builds the command as tmp/main, and the second counts the
+example, which has 4 slices of 200 by 200 pixels, in frames of 100 by 100.
+
+    stet build
     tmp/main examples/tissue.json --frame 100x100
 
-The report has the counts and densities per volume, each cell with the volume that counts it, the
-ambiguous links to review, and a reason for every borderline decision, such as:
+It prints this report:
 
+    7 outlines, 4 cells, 4 counted, 2 links to review
+    Densities may be too high. Counted cells in slice 1 or at the image's edge: 1
+
+    Counts per volume
+    volume  x        y        slices  cells    um3  cells_per_mm3
+    d1r1c1  0-99     0-99     1-4         3  20000         150000
+    d1r1c2  100-199  0-99     1-4         0  20000              0
+    d1r2c1  0-99     100-199  1-4         0  20000              0
+    d1r2c2  100-199  100-199  1-4         1  20000          50000
+    total                                 4  80000          50000
+
+    Cells
+    cell     counted_in  outlines
+    fork@1   d1r2c2      fork@1 left@2 right@2
+    hook@2   d1r1c1      hook@2
+    round@2  d1r1c1      round@2 round@3
+    wide@2   d1r1c1      wide@2
+
+    Borderline decisions
+    cell    volume  decision  reason
+    fork@1  d1r2c2  counted   is in slice 1, with no slice above to check
     hook@2  d1r1c1  counted   reaches the accepting right edge
+    hook@2  d1r1c2  rejected  touches the forbidden line's left edge at (99, 72) in slice 2
     hook@2  d1r2c2  rejected  touches the forbidden line's upward extension at (99, 72) in slice 2
+    wide@2  d1r1c1  counted   reaches the accepting right edge
+    wide@2  d1r1c2  rejected  touches the forbidden line's left edge at (99, 14) in slice 2
 
-`hook@2` is the cell whose first outline is `hook`, in slice 2. A volume is one frame held through a
-range of slices, and `d1r2c2` is the one at depth 1, row 2 and column 2.
+    Ambiguous links
+    first   second   shared_pixels  treated_as  reason
+    fork@1  left@2   336            one cell    the first overlaps several outlines below
+    fork@1  right@2  336            one cell    the first overlaps several outlines below
+
+The answer is in the `total` row: there are 4 cells in 80,000 cubic micrometers, which is 50,000 per mm3.
+Each row above it is a volume, which is one frame held through a range of slices. `d1r2c2` is the one at
+depth 1, row 2 and column 2.
+
+`hook@2` is the outline whose id is `hook`, in slice 2, and a cell goes by the name of its first outline.
+That cell reaches three volumes, and the decisions say why just one counts it. The sections below explain
+the warning in the second line, and what to do about the two links to review.
 
 ## Input
 
-A JSON file, or `-` for standard input:
+The outlines come from a JSON file like this one. To read standard input, give `-` as its name.
 
     {
       "image": {"width": 200, "height": 200, "slices": 4, "pixel_um": 0.5, "slice_um": 2},
@@ -25,13 +68,12 @@ A JSON file, or `-` for standard input:
     }
 
 Points are whole pixels, `[x, y]`, from `[0, 0]` at the top left. They're joined in order and closed,
-and the outline covers the pixels on and inside that line. Slices are numbered from 1. An id has to be
-unique in its slice, and plays no part in linking. `pixel_um` is a pixel's side and `slice_um` the
-distance between slices, in micrometers.
+and the outline covers the pixels on and inside that line. Slices are numbered from 1. `pixel_um` is a
+pixel's side and `slice_um` the distance between slices, in micrometers.
 
-An id is invalid if it has a character that the report can't print as it is: U+0000-001F, U+007F-009F,
-U+061C, U+200E, U+200F, U+2028-202E, U+2066-2069 or U+10FE80-10FEFF. The message gives its slice and
-the first such character.
+An id plays no part in linking. It has to be unique in its slice, and can't be blank. Nor can it have a
+character that the report can't print as it is: U+0000-001F, U+007F-009F, U+061C, U+200E, U+200F,
+U+2028-202E, U+2066-2069 or U+10FE80-10FEFF. The message then gives its slice and the first of those.
 
 ## Frames
 
@@ -85,8 +127,9 @@ one's pixels. By default one shared pixel fuses two neighbors, so **for packed t
 `--overlap 50`.**
 
 A link is listed for review if it's part of a branch, or shares less than half of the smaller outline.
-Two cells are listed if they may be one with a slice missing, one with too little overlap, or one that
-was traced twice. To settle those, go around like this:
+Two cells are listed if they may be one with a slice missing, or one with too little overlap. They're
+also listed if they share at least half of the smaller outline in a slice, since they may be one cell
+that was traced twice. To settle those, go around like this:
 
 1. **Count,** with `tmp/main examples/tissue.json`. It finds 4 cells, and 2 links to review.
 2. **Review** the pairs under `Ambiguous links`, against your images.
@@ -112,14 +155,15 @@ and a repeat counts once. A pair with a ruling is never listed for review.
   such chain, such as `top@2 - left@3 - base@4 - right@3`, so that you can see what else to cut.
 
 Overlap alone can't settle everything:
-- A high P can split a slanted cell, which is then counted as two or more. The break is listed if the
-  upper outline has no link down, or the lower one has no link up.
+- A high P can split a slanted cell, which is then counted as two or more. The two outlines are listed
+  for too little overlap if the upper has no link down, or the lower has no link up.
 - Two cells that are stacked squarely stay linked, and aren't listed, until you cut them.
 
 These can each count one cell as two, and are **not listed,** so look for them yourself:
-- A break whose ends both have other links.
-- A missing slice whose two sides don't overlap, or a gap of two or more slices.
-- A second tracing that shares under half of the smaller outline.
+- Too little overlap isn't listed if the upper outline has another link down, and the lower another up.
+- A missing slice isn't listed if its two sides don't overlap, or if either is linked to something in
+  the gap, such as dust that's not under `--min-pixels`. Nor is a gap of two or more slices.
+- A second tracing isn't listed if it shares under half of the smaller outline.
 
 ## Leaving out specks
 
@@ -159,68 +203,22 @@ On 100,000 outlines, 10,000 rulings added about 0.2 seconds.
 
 ## What's proved, and what's tested
 
-The main claims are on `Census.new`, in src/census.stet, `overlaps`, in src/links.stet, and
-`borderline`, in src/decisions.stet. All the proofs have these limits:
-- **A cell here is a group of linked or joined outlines.** No proof says that it's one real cell. A
-  real cell that's split into two groups is counted as two, and isn't always listed for review.
-- **Measuring is only tested:** just which pixels an outline covers, how many those are, and how many
-  two outlines share. The rules below take those as given.
-- **Reading the files and options, and printing the report, are only tested.**
-- They cover runs that finish, and don't rule out a panic or running out of memory.
+The compiler proves these rules for any outlines, options and rulings, in every run that finishes:
+- No cell is counted twice. When the frames tile the whole specimen, every cell is counted exactly once,
+  however curled it is. The frames lie where you asked, and each one's total is the cells that it counts.
+- A volume never counts a cell that touches its forbidden line, or that first appears outside its
+  slices. Each borderline decision agrees with the count, and the reason for a rejection is true.
+- Outlines are linked, and made into cells, just as this page says. No report contradicts a ruling.
+- No outline is lost. Each is either in one cell or a speck, and `--min-pixels` only removes whole cells.
+- Unless a pair has a ruling or a speck, it's listed for review just when one of the doubts above applies.
 
-Proved, for any outlines, options and rulings:
-- **Outlines.** Well-formed outlines are accepted just when they lie inside the image, no id has a
-  character that's taken to be unprintable, and no slice has an id twice. None is lost or added. Each
-  covers its own points, and has pixels only in its slice of the image.
-- **Specks.** A cell is left out just when all its outlines have fewer pixels than `--min-pixels` and no
-  join names any of them, and just those outlines are specks. At `--min-pixels 1`, none is. The option
-  has no other part in the rules for links, cells, rulings, counts and decisions.
-- **Links.** Two outlines are linked just when they overlap in adjacent slices, they aren't cut, and
-  they're either joined or share as much as `--overlap` asks.
-- **Cells.** A speck is in no cell, and every other outline is in exactly one. A cell's pixels are those
-  of its outlines. Two outlines that aren't specks are in the same cell just when a chain of links and
-  joins connects them.
-- **Rulings.** Joined outlines are in one cell, and cut ones never are. A cut is refused for not
-  holding just when a chain still connects its pair.
-- **Frames.** One starts at every step of the range, with the size asked for, or cut short at the
-  range's end. Frames are refused just when a range leaves the image or a step is less than a frame.
-- **Counts.** No cell is counted twice. Without `--x`, `--y`, `--slices` or gaps between frames, every
-  cell is counted exactly once. Each volume's total is the number of cells that it counts.
-- **The counting rule.** A volume never counts a cell that touches its forbidden line in one of its
-  slices, or whose first slice is outside it. It always counts a cell that has a pixel inside it, if
-  no part of the cell is left of the frame, past its bottom edge, or in an earlier slice.
-- **Decisions.** A volume gives one for each cell that has a pixel inside it, unless it counts the
-  cell with no remark. The verdict agrees with the count, and the reason for a rejection is true.
-- **The warning on densities.** Its number is that of the counted cells with a remark about slice 1 or
-  the image's edge, each taken once. When those remarks apply is only tested.
-- **Ambiguous links.** A pair with a ruling or a speck is never listed. Any other pair is listed just
-  when it's one of these, and its reasons are the ones that apply:
-  - A link that's part of a branch, or shares less than half of the smaller outline.
-  - Outlines of two cells in the same slice that share at least half of the smaller one.
-  - Outlines of two cells that overlap in adjacent slices, where the upper has no link down or the lower
-    has no link up. That takes in every cell that begins or ends against another.
-  - Outlines of two cells that overlap two slices apart, where the upper has no link down and the lower
-    has no link up. Here a link to an outline under `--min-pixels` doesn't count, but one to larger dust
-    does, and can hide a missing slice.
+A cell here is a group of linked or joined outlines. No proof can say that it's one real cell, which is
+why the review matters. Nor do the proofs rule out a crash, or running out of memory.
 
-Only tested, against plain models:
-- Measuring outlines and their overlaps.
-- Reading a valid rulings file: that it's accepted, with its joins as joins and its cuts as cuts, in
-  any order.
-- That the chain which is given for a cut is real, and a shortest one.
-- When each remark on a counted cell applies, and which reason is given if several are true.
-- That an image that's cut from a larger tissue counts no more extra cells than it warns of, for
-  box-shaped cells.
-- That each option, or its default, is passed on as it should be, with widths across and heights down.
-- The printed report: its rows, their order, the wording of reasons, volumes and densities, and that
-  each outline is shown exactly once, in a cell or under Specks. All but its spacing is compared, on
-  generated specimens of about 70 outlines under generated options and rulings.
+The rest is only tested. That includes reading the files and options, measuring which pixels an outline
+covers and shares, and printing the report, with its densities. It also includes when a counted cell
+gets a remark or adds to the warning, and the chain that's given for a refused cut. The tests compare
+whole reports with slow, plain models on generated specimens, and run stacks of up to 100,000 outlines.
 
-Only tested, without a model:
-- Refusing malformed JSON, options or rulings, the messages and the exit codes.
-- That the characters which an id can't have are just those that the report can't print. Each Unicode
-  character is tried.
-- That the order of outlines in the file changes nothing, on specimens of up to eight outlines.
-- Stacks of up to 100,000 outlines and 10,000 rulings, through the built program.
-- That a long line takes no more memory to fill than its rows need, and that the time for a tall
-  cell's decisions goes by its size.
+To check all of this, run `stet prove --thorough` and `stet test --thorough --scripts`. The main claims
+are on `Census.new`, in src/census.stet, and `stet prove --list-claims` prints them all.

@@ -6,6 +6,8 @@ import ../sketches { Sketch, outlines_of }
 import ./files { box, polygon, stack_of, tissue }
 import ./runs { output_of, printed }
 
+const readme: [u8] = embed "../../README.md"
+
 type Side = Int where 1 <= it <= 13
 
 test "with no options, one volume counts every cell" with scenarios {
@@ -21,6 +23,14 @@ test "with no options, one volume counts every cell" with scenarios {
       """)
 
     expect run_command("-", input: tissue.utf8_lossy()) == run_command("tissue.json")
+  })
+}
+
+test "the README's first count prints the report that it shows" with scenarios {
+  with_tool(() => {
+    indented =
+      output_of("--frame 100x100").lines().map(line => if line == "" { "" } else { "    {line}" })
+    expect readme.utf8_lossy().contains(indented.join("\n"))
   })
 }
 
