@@ -7,22 +7,18 @@ import ./pixels { Point, Run }
 // From a picometer to a meter, so that no volume rounds to zero or overflows.
 pub type Micrometers = F64 where 0.000001 <= it <= 1000000.0, "must be from 0.000001 to 1000000"
 
-// An id is valid if it has neither of these faults, and no other outline in its slice has it.
-type IdFault = unprintable(Char) | blank
+// An id is valid if it passes three tests:
+// - It isn't only spaces. That's tested as it's read, since only its place in the file can name it.
+// - It has no unprintable character. The report's tables drop or replace those, so two outlines
+//   could be shown as one name.
+// - No other outline in its slice has it.
+// The last two are each a `Fault` of the outline.
+type Id = Text where not is_only_spaces(it), "can't be blank"
 
-// The report's tables drop or replace an unprintable character, so two outlines could be shown as
-// one name. That fault comes first, so a lone tab is refused by its code.
-fn fault_in_id(id: Str) -> IdFault? {
-  if id.chars.first_where(char => char.is_unsafe_to_print()) is some(char) {
-    return :unprintable(char)
-  }
+// A tab or a line break isn't a space, but an unprintable character.
+fn is_only_spaces(id: Str) -> Bool { id.is_blank() and first_unprintable(id) is none }
 
-  if id.is_blank() { :blank } else { none }
-}
-
-// A blank id is refused as it's read, since only its place in the file can point to it. The others
-// are refused as a `Fault`, whose message needs the rest of the outline.
-type Id = Text where fault_in_id(it) is not some(:blank), "can't be blank"
+fn first_unprintable(id: Str) -> Char? { id.chars.first_where(char => char.is_unsafe_to_print()) }
 
 type Points = List<Point> where it.size > 0, "needs at least one point"
 
@@ -67,11 +63,12 @@ pub fn parse(source: [u8]) -> Specimen {
   Specimen.of(file)
 }
 
-// Whether every point is inside the image, no id has a fault, and no slice has an id twice.
+// Whether every point is inside the image, and every id is valid.
 spec fn is_valid(tracings: [Tracing], image: Image) -> Bool {
   every j, tracing in tracings {
     tracing.slice <= image.slices
-      and fault_in_id(tracing.id) is none
+      and not tracing.id.is_blank()
+      and first_unprintable(tracing.id) is none
       and (every point in tracing.points { point.0 < image.width and point.1 < image.height })
       and every i in 0..j {
         tracings[i].slice != tracing.slice or tracings[i].id != tracing.id
@@ -127,7 +124,7 @@ fn Specimen.of(file: TracingFile) -> Specimen {
 type Fault = unprintable_id(Char) | past_last_slice | outside(Point) | repeated_id
 
 fn Tracing.fault(self, image: Image, is_repeat: Bool) -> Fault? {
-  if fault_in_id(@id) is some(:unprintable(char)) { return :unprintable_id(char) }
+  if first_unprintable(@id) is some(char) { return :unprintable_id(char) }
   if @slice > image.slices { return :past_last_slice }
   if @points.first_where(((x, y)) => x >= image.width or y >= image.height) is some(point) {
     return :outside(point)
