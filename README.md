@@ -161,8 +161,9 @@ Overlap alone can't settle everything:
 
 These can each count one cell as two, and are **not listed,** so look for them yourself:
 - Too little overlap isn't listed if the upper outline has another link down, and the lower another up.
-- A missing slice isn't listed if its two sides don't overlap, or if either is linked to something in
-  the gap, such as dust that's not under `--min-pixels`. Nor is a gap of two or more slices.
+- A missing slice isn't listed if its two sides don't overlap, or if either is linked to an outline in
+  the gap. That outline can be dust, unless it's under `--min-pixels`.
+- A gap of two or more slices isn't listed.
 - A second tracing isn't listed if it shares under half of the smaller outline.
 
 ## Leaving out specks
@@ -215,10 +216,11 @@ The compiler proves these rules for any outlines, options and rulings, in every 
 A cell here is a group of linked or joined outlines. No proof can say that it's one real cell, which is
 why the review matters. Nor do the proofs rule out a crash, or running out of memory.
 
-The rest is only tested. That includes reading the files and options, measuring which pixels an outline
-covers and shares, and printing the report, with its densities. It also includes when a counted cell
-gets a remark or adds to the warning, and the chain that's given for a refused cut. The tests compare
-whole reports with slow, plain models on generated specimens, and run stacks of up to 100,000 outlines.
+The rest is only tested, and the proofs take it as given. That includes reading the files and options,
+measuring which pixels an outline covers and shares, and printing the report, with its densities. It also
+includes when a counted cell gets a remark or adds to the warning, and the chain that's given for a
+refused cut. The tests compare whole reports with slow, plain models on generated specimens, and run
+stacks of up to 100,000 outlines.
 
 To check all of this, run `stet prove --thorough` and `stet test --thorough --scripts`. The main claims
 are on `Census.new`, in src/census.stet, and `stet prove --list-claims` prints them all.
