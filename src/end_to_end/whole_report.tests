@@ -17,7 +17,8 @@ fn holding_rulings(crowd: Crowd, seed: Int) -> Linking {
   linking
 }
 
-// Giving a linking passes both --overlap and --rulings.
+// Compares the report with the models, and checks that it shows each outline once. A linking is
+// passed as both --overlap and --rulings.
 fn check_report(crowd: Crowd, linking: Linking? = none, min_pixels: MinPixels? = none) {
   var options = crowd.options()
   if min_pixels is some(pixels) { options.add(" --min-pixels {pixels}") }
@@ -39,17 +40,20 @@ fn check_report(crowd: Crowd, linking: Linking? = none, min_pixels: MinPixels? =
   expect shown.sorted() == crowd.outlines().map(outline => outline.name()).sorted()
 }
 
-test "a crowd's whole report matches the models, and shows each outline once" (
-  seed: Int,
-  min_pixels: MinPixels,
-) with scenarios {
+// These are separate tests so that each gets a full share of generated crowds.
+test "a crowd's whole report matches the models, under any frames" (seed: Int) with scenarios {
+  with_tool(() => check_report(Crowd(seed)))
+}
+
+test "the whole report matches under any overlap and rulings" (seed: Int) with scenarios {
   crowd = Crowd(seed)
-  linking = holding_rulings(crowd, seed)
-  with_tool(() => {
-    check_report(crowd)
-    check_report(crowd, linking)
-    check_report(crowd, linking, min_pixels)
-  })
+  with_tool(() => check_report(crowd, holding_rulings(crowd, seed)))
+}
+
+test "the whole report matches with specks left out" (seed: Int, min_pixels: MinPixels)
+    with scenarios {
+  crowd = Crowd(seed)
+  with_tool(() => check_report(crowd, holding_rulings(crowd, seed), min_pixels))
 }
 
 test "--min-pixels only removes whole cells, and refuses the same rulings" (
